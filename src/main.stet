@@ -1,0 +1,39 @@
+// The command line. Only this module reads or prints anything.
+import cli
+import io
+import system
+import ./listing
+import ./parser
+
+// Removes repeated calculations from a program by lazy code motion, and shows how.
+data Options {
+  file: cli.FileOrDash,  // the program, or - for standard input
+}
+
+Options is cli.Cli { file as "FILE" }
+
+// Prints the message on standard error, with any control characters escaped, and returns the code.
+fn report_error(exit_code: u8, message: Str) -> u8 {
+  io.report(exit_code, "once: {system.unquoted_line(message)}")
+}
+
+fn main() -> u8 {
+  options = cli.read<Options>("once") catch e { return cli.report(e) }
+  bytes = io.reader_or_stdin(options.file.path()).read_all() catch e {
+    return report_error(2, "{e}")
+  }
+
+  source = bytes.utf8() else return report_error(1, "the program isn't UTF-8 text")
+  parsed = parser.parse(source) catch mistake {
+    return report_error(1, "line {mistake.line}: {mistake.message}")
+  }
+
+  for label in parsed.unreachable { Log.line("once: no path reaches {label}, so it's left out") }
+
+  output = listing.plain(parsed.program)
+  io.with_stdout(add => add(output)) catch e {
+    return report_error(3, "the output is incomplete: {e.text()}")
+  }
+
+  0
+}

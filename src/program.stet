@@ -1,0 +1,62 @@
+// The language that the optimizer works on: blocks of three-address assignments, joined by jumps.
+
+pub table Operator | symbol: Str {
+  add              | "+"
+  subtract         | "-"
+  multiply         | "*"
+  divide           | "/"
+  remainder        | "%"
+  equal            | "=="
+  not_equal        | "!="
+  at_most          | "<="
+  at_least         | ">="
+  less             | "<"
+  greater          | ">"
+}
+
+pub type Operand = number(Int) | variable(Text)
+pub data Expression { left: Operand, operator: Operator, right: Operand }
+pub type Value = operand(Operand) | expression(Expression)
+pub data Assignment { target: Text, value: Value }
+
+// How a block ends. A jump holds its target's position in the program, and a branch takes its first
+// target unless the condition is 0.
+pub type Exit = jump(Int) | branch(Operand, Int, Int) | finish(List<Operand>)
+
+pub data Block { label: Text, assignments: List<Assignment>, exit: Exit }
+
+// A run starts at the first block. No jump leads back there, so every other block has an edge
+// before it on which to place a calculation.
+pub data Program { blocks: List<Block> }
+  where blocks.size > 0, every block in blocks { block.exit.stays_within(blocks.size) }
+
+fn Exit.stays_within(self, block_count: Int) -> Bool {
+  match self {
+    :jump(to) => 0 < to < block_count
+    :branch(_, yes, no) => 0 < yes < block_count and 0 < no < block_count
+    :finish(_) => true
+  }
+}
+
+// Returns each block that can come next, once.
+pub fn Exit.successors(self) -> List<Int> {
+  match self {
+    :jump(to) => [to]
+    :branch(_, yes, no) => if yes == no { [yes] } else { [yes, no] }
+    :finish(_) => []
+  }
+}
+
+// Returns `wanted`, or if that's taken, the first of `wanted_2`, `wanted_3` and so on that's free.
+pub fn unused_name(wanted: Str, taken: Set<Text>) -> Text {
+  var name: Text = wanted, number = 1
+  while taken.has(name) {
+    number += 1
+    name = "{wanted}_{number}"
+  }
+
+  name
+}
+
+expect unused_name("t", Set.of(["u"])) == "t"
+expect unused_name("t", Set.of(["t", "t_2"])) == "t_3"
