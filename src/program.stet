@@ -30,6 +30,17 @@ pub data Block { label: Text, assignments: List<Assignment>, exit: Exit }
 pub data Program { blocks: List<Block> }
   where blocks.size > 0, every block in blocks { block.exit.stays_within(blocks.size) }
 
+pub fn Operand.is_variable(self, name: Str) -> Bool { self is :variable(own) and own == name }
+
+pub fn Assignment.evaluates(self, expression: Expression) -> Bool {
+  @value is :expression(own) and own == expression
+}
+
+// An assignment kills an expression if it assigns to one of its operands.
+pub fn Assignment.kills(self, expression: Expression) -> Bool {
+  expression.left.is_variable(@target) or expression.right.is_variable(@target)
+}
+
 fn Exit.stays_within(self, block_count: Int) -> Bool {
   match self {
     :jump(to) => 0 < to < block_count
@@ -45,6 +56,28 @@ pub fn Exit.successors(self) -> List<Int> {
     :branch(_, yes, no) => if yes == no { [yes] } else { [yes, no] }
     :finish(_) => []
   }
+}
+
+// Returns, for each block, the blocks that can come just before it.
+pub fn Program.predecessors(self) -> List<List<Int>> {
+  var sources = List.filled(@blocks.size, List<Int>())
+  for from, block in @blocks {
+    for to in block.exit.successors() { sources[to].push(from) }
+  }
+
+  sources
+}
+
+// Returns each expression once, in the order that they first appear.
+pub fn Program.expressions(self) -> List<Expression> {
+  var found = Set<Expression>()
+  for block in @blocks {
+    for assignment in block.assignments {
+      if assignment.value is :expression(expression) { found.add(expression) }
+    }
+  }
+
+  found.keys()
 }
 
 // Returns `wanted`, or if that's taken, the first of `wanted_2`, `wanted_3` and so on that's free.

@@ -1,0 +1,40 @@
+// Solves data-flow equations. There's one unknown for each block, which is true or false.
+
+// An unknown is either given, or true if all or some of the listed unknowns are.
+pub type Equation = given(Bool) | all_of(List<Int>) | some_of(List<Int>)
+
+fn Equation.value(self, values: [Bool]) -> Bool {
+  match self {
+    :given(value) => value
+    :all_of(others) => others.all(other => values[other])
+    :some_of(others) => others.any(other => values[other])
+  }
+}
+
+// Unknowns that depend only on each other, round a loop, could all be true or all be false. They
+// get `start`, so true gives the greatest solution and false the least.
+pub fn solve(equations: [Equation], start: Bool) -> List<Bool> {
+  var values = List.filled(equations.size, start), is_forward = true
+  loop {
+    // Sweeping each way in turn makes few sweeps enough, whichever way the facts flow.
+    var has_changed = false
+    for step in 0..equations.size {
+      at = if is_forward { step } else { equations.size - 1 - step }
+      value = equations[at].value(values)
+      if value != values[at] {
+        values[at] = value
+        has_changed = true
+      }
+    }
+
+    if not has_changed { return values }
+    is_forward = not is_forward
+  }
+}
+
+test "a loop keeps the starting value, unless something outside it decides" {
+  start = each(false, true)
+  expect solve([:given(true), :all_of([0, 2]), :all_of([1])], start) == [true, start, start]
+  expect solve([:given(false), :all_of([0, 2]), :all_of([1])], start) == [false, false, false]
+  expect solve([:some_of([1]), :some_of([0, 2]), :given(true)], start) == [true, true, true]
+}

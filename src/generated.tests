@@ -1,0 +1,40 @@
+// Random programs for tests. They use few variables and expressions, so that those often repeat.
+import random
+import ./parser
+import ./program { Program }
+
+// `i` counts down, so that loops go round a few times and end. `t1` is a name that the optimizer
+// might want for itself.
+const assignments: List<Text> = [
+  "x = a + b", "y = a + b", "x = a + b", "t1 = a + b", "a = a + b", "y = a / b", "t1 = a / b",
+  "x = x * y", "a = y", "b = 2", "b = b - 1", "i = i - 1", "p = i > 0",
+]
+
+const conditions: List<Text> = ["p", "q", "i", "b", "x"]
+
+pub fn random_program(edit rng: random.Rng, max_blocks: Int) -> Program {
+  count = rng.between(1, max_blocks)
+  var source = ""
+  for at in 0..count {
+    source.add("b{at}:\n")
+    for _ in 0..rng.below(4) { source.add("{assignments[rng.below(assignments.size)]}\n") }
+
+    kind = rng.below(10)
+    if at == count - 1 or kind == 0 {
+      source.add("return a, b, x, y, t1\n")
+      continue
+    }
+
+    onward = rng.between(at + 1, min(at + 2, count - 1))
+    other = if rng.chance(0.6) { rng.between(at + 1, count - 1) } else { rng.below(count) }
+    condition = conditions[rng.below(conditions.size)]
+    source.add(match kind {
+      1 => "goto b{other}\n"
+      2..=4 => "goto b{onward}\n"
+      5..=7 => "if {condition} goto b{other} else b{onward}\n"
+      else => "if {condition} goto b{onward} else b{other}\n"
+    })
+  }
+
+  parser.parse(source).program
+}
