@@ -1,0 +1,78 @@
+// Decides where an expression is calculated. This is lazy code motion on edges, after Drechsler and
+// Stadel (1993): lift each calculation as far as is safe, then let it sink while that costs
+// nothing.
+import ./analysis { Facts, Loops }
+import ./flow { Equation }
+import ./program { Expression, Program }
+
+// Each list has an item for each block.
+pub data Plan {
+  expression: Expression,
+  facts: List<Facts>,
+
+  // On every path to this block's start, the calculation has been put off until at least here.
+  is_later: List<Bool>,
+
+  // Some path from this block's end reads the temporary before it's set again.
+  is_kept: List<Bool>,
+}
+
+// The value is needed after this edge and missing before it, and couldn't be calculated sooner.
+pub fn is_earliest(from: Facts, to: Facts) -> Bool {
+  to.needed_in and not from.available_out and (from.last is :kill or not from.needed_out)
+}
+
+// A calculation is due on this edge or after it. It can't sink past a block that uses it.
+pub fn Plan.is_due(self, from: Int, to: Int) -> Bool {
+  is_earliest(@facts[from], @facts[to])
+    or (@is_later[from] and @facts[from].first is not :evaluation)
+}
+
+// A calculation goes on the last edge that it can sink to.
+pub fn Plan.inserts(self, from: Int, to: Int) -> Bool { @is_due(from, to) and not @is_later[to] }
+
+// Whether the value has been calculated by the start of this block, on every path.
+pub fn Plan.is_known(self, at: Int) -> Bool {
+  (@facts[at].needed_in or @facts[at].available_in) and not @is_later[at]
+}
+
+// Whether this block's first evaluation is replaced by a value from before the block.
+pub fn Plan.reuses(self, at: Int) -> Bool { @facts[at].first is :evaluation and @is_known(at) }
+
+// A calculation sinks into a block if it's due on every edge that leads there.
+fn later_equation(facts: [Facts], at: Int, predecessors: [Int]) -> Equation {
+  if not facts[at].needed_in or facts[at].available_in { return :given(false) }
+  passed_through = predecessors.filter(from => not is_earliest(facts[from], facts[at]))
+  if passed_through.any(from => facts[from].first is :evaluation) { return :given(false) }
+  :all_of(passed_through)
+}
+
+// The value is kept if a next block reuses it or hands it on, unless their edge calculates it anew.
+fn kept_equation(plan: Plan, at: Int, successors: [Int]) -> Equation {
+  heirs = successors.filter(to => not plan.inserts(at, to))
+  if heirs.any(to => plan.reuses(to)) { return :given(true) }
+  :some_of(heirs.filter(to => plan.facts[to].first is :nothing))
+}
+
+pub fn plan(code: Program, expression: Expression, loops: Loops) -> Plan {
+  count = code.blocks.size
+  facts = analysis.analyze(code, expression, loops)
+  predecessors = code.predecessors()
+  is_later = flow.solve(
+    List.filled_by(count, at => later_equation(facts, at, predecessors[at])),
+    start: true,
+  )
+
+  placed = Plan { expression, facts, is_later, is_kept: [] }
+  is_kept = flow.solve(
+    List.filled_by(count, at => kept_equation(placed, at, code.blocks[at].exit.successors())),
+    start: false,
+  )
+
+  Plan { ..placed, is_kept }
+}
+
+// Returns a plan for each of the program's expressions.
+pub fn plan_all(code: Program, loops: Loops) -> List<Plan> {
+  code.expressions().map(expression => plan(code, expression, loops))
+}
