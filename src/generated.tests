@@ -38,3 +38,17 @@ pub fn random_program(edit rng: random.Rng, max_blocks: Int) -> Program {
 
   parser.parse(source).program
 }
+
+pub fn random_inputs(edit rng: random.Rng) -> Map<Text, Int> {
+  var inputs = Map<Text, Int>()
+  for name in ["a", "b", "x", "y", "t1", "i", "p", "q"] {
+    // Now and then a variable has no value, or one that overflows.
+    match rng.below(60) {
+      0 => {}
+      1 => inputs[name] = Int.max_value()
+      else => inputs[name] = rng.between(-1, if name == "p" or name == "q" { 0 } else { 3 })
+    }
+  }
+
+  inputs
+}

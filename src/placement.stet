@@ -71,8 +71,3 @@ pub fn plan(code: Program, expression: Expression, loops: Loops) -> Plan {
 
   Plan { ..placed, is_kept }
 }
-
-// Returns a plan for each of the program's expressions.
-pub fn plan_all(code: Program, loops: Loops) -> List<Plan> {
-  code.expressions().map(expression => plan(code, expression, loops))
-}

@@ -7,7 +7,7 @@ const killed: [u8] = embed "../examples/killed.txt"
 // Describes the plan for the program's first expression.
 fn moves(source: [u8], loops: Loops = :may_not_end) -> Text {
   code = parser.parse(source.utf8_lossy()).program
-  planned = plan_all(code, loops)[0]
+  planned = plan(code, code.expressions()[0], loops)
   var words = List<Text>()
   for at, block in code.blocks {
     if planned.reuses(at) { words.push("reuse {block.label}") }

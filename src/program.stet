@@ -41,6 +41,21 @@ pub fn Assignment.kills(self, expression: Expression) -> Bool {
   expression.left.is_variable(@target) or expression.right.is_variable(@target)
 }
 
+pub fn Value.operands(self) -> List<Operand> {
+  match self {
+    :operand(operand) => [operand]
+    :expression(expression) => [expression.left, expression.right]
+  }
+}
+
+pub fn Exit.operands(self) -> List<Operand> {
+  match self {
+    :jump(_) => []
+    :branch(condition, _, _) => [condition]
+    :finish(results) => results
+  }
+}
+
 fn Exit.stays_within(self, block_count: Int) -> Bool {
   match self {
     :jump(to) => 0 < to < block_count
@@ -78,6 +93,27 @@ pub fn Program.expressions(self) -> List<Expression> {
   }
 
   found.keys()
+}
+
+// Returns every variable that the program assigns or reads.
+pub fn Program.variables(self) -> Set<Text> {
+  var names = Set<Text>()
+  for block in @blocks {
+    for assignment in block.assignments {
+      add_variables(edit names, assignment.value.operands())
+      names.add(assignment.target)
+    }
+
+    add_variables(edit names, block.exit.operands())
+  }
+
+  names
+}
+
+fn add_variables(edit names: Set<Text>, operands: [Operand]) {
+  for operand in operands {
+    if operand is :variable(name) { names.add(name) }
+  }
 }
 
 // Returns `wanted`, or if that's taken, the first of `wanted_2`, `wanted_3` and so on that's free.

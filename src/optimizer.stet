@@ -1,0 +1,111 @@
+// Carries out the plans: moves calculations into temporaries, and splits the edges that need it.
+import ./analysis { Loops, first_event, last_event, passes }
+import ./placement { Plan }
+import ./program { Assignment, Block, Exit, Program }
+
+// One expression's plan, and the variable that holds its value where the plan needs one.
+pub data Move { plan: Plan, temporary: Text }
+
+// The original blocks keep their positions, and the blocks that split edges come after them.
+pub data Optimized { program: Program, moves: List<Move> }
+
+fn plan_moves(code: Program, loops: Loops) -> List<Move> {
+  var taken = code.variables(), moves = List<Move>()
+  for expression in code.expressions() {
+    temporary = program.unused_name("t{moves.size + 1}", taken)
+    taken.add(temporary)
+    moves.push(Move { plan: placement.plan(code, expression, loops), temporary })
+  }
+
+  moves
+}
+
+fn Move.calculation(self) -> Assignment {
+  Assignment { target: @temporary, value: :expression(@plan.expression) }
+}
+
+fn Move.copy_to(self, target: Str) -> Assignment {
+  Assignment { target, value: :operand(:variable(@temporary)) }
+}
+
+// Whether the value is already known after these first assignments of block `at`.
+fn Move.is_known_after(self, at: Int, earlier: [Assignment]) -> Bool {
+  passes(last_event(earlier, @plan.expression), @plan.is_known(at))
+}
+
+// Whether the value is reused in these last assignments of block `at`, or beyond them.
+fn Move.is_wanted_before(self, at: Int, rest: [Assignment]) -> Bool {
+  passes(first_event(rest, @plan.expression), @plan.is_kept[at])
+}
+
+// Returns what replaces one of block `at`'s assignments.
+fn replacement(moves: [Move], at: Int, assignments: [Assignment], index: Int) -> List<Assignment> {
+  assignment = assignments[index]
+  move =
+    moves.first_where(each => assignment.evaluates(each.plan.expression)) else return [assignment]
+
+  if move.is_known_after(at, assignments[..index]) { return [move.copy_to(assignment.target)] }
+  is_worth_saving = not assignment.kills(move.plan.expression)
+    and move.is_wanted_before(at, assignments[index + 1..])
+  if is_worth_saving { [move.calculation(), move.copy_to(assignment.target)] } else { [assignment] }
+}
+
+fn rewrite_assignments(moves: [Move], at: Int, assignments: [Assignment]) -> List<Assignment> {
+  var rewritten = List<Assignment>()
+  for index in 0..assignments.size { rewritten.append(replacement(moves, at, assignments, index)) }
+  rewritten
+}
+
+fn insertions(moves: [Move], from: Int, to: Int) -> List<Assignment> {
+  var inserted = List<Assignment>()
+  for move in moves {
+    if move.plan.inserts(from, to) { inserted.push(move.calculation()) }
+  }
+
+  inserted
+}
+
+// The blocks that split edges, and the labels that they can't have.
+type Splits { blocks: List<Block>, labels: Set<Text> }
+
+// Returns where one side of a branch should now go. A calculation can't go before the branch, where
+// the other side would pay for it too, so it gets a block of its own on the edge.
+fn Splits.route(edit self, code: Program, moves: [Move], from: Int, to: Int) -> Int {
+  assignments = insertions(moves, from, to)
+  if assignments.is_empty() { return to }
+  label = program.unused_name("{code.blocks[from].label}_to_{code.blocks[to].label}", @labels)
+  @labels.add(label)
+  @blocks.push(Block { label, assignments, exit: :jump(to) })
+  code.blocks.size + @blocks.size - 1
+}
+
+fn rewrite_block(code: Program, moves: [Move], at: Int, edit splits: Splits) -> Block {
+  block = code.blocks[at]
+  var assignments = rewrite_assignments(moves, at, block.assignments)
+  exit: Exit = match block.exit {
+    :jump(to) => {
+      assignments.append(insertions(moves, at, to))
+      :jump(to)
+    }
+    :branch(condition, yes, no) => {
+      new_yes = splits.route(code, moves, at, yes)
+      new_no = if no == yes { new_yes } else { splits.route(code, moves, at, no) }
+      :branch(condition, new_yes, new_no)
+    }
+    :finish(results) => :finish(results)
+  }
+
+  Block { label: block.label, assignments, exit }
+}
+
+fn rewrite(code: Program, moves: [Move]) -> Program {
+  var blocks = List<Block>()
+  var splits = Splits { blocks: [], labels: Set.of(code.blocks.map(block => block.label)) }
+  for at in 0..code.blocks.size { blocks.push(rewrite_block(code, moves, at, edit splits)) }
+  Program { blocks: blocks + splits.blocks }
+}
+
+pub fn optimize(code: Program, loops: Loops) -> Optimized {
+  moves = plan_moves(code, loops)
+  Optimized { program: rewrite(code, moves), moves }
+}
