@@ -2,12 +2,16 @@
 import cli
 import io
 import system
+import ./analysis { Loops }
 import ./listing
+import ./optimizer
 import ./parser
+import ./tables
 
 // Removes repeated calculations from a program by lazy code motion, and shows how.
 data Options {
-  file: cli.FileOrDash,  // the program, or - for standard input
+  file: cli.FileOrDash,    // the program, or - for standard input
+  assume_loops_end: Bool,  // move calculations above loops, as textbooks do
 }
 
 Options is cli.Cli { file as "FILE" }
@@ -30,7 +34,10 @@ fn main() -> u8 {
 
   for label in parsed.unreachable { Log.line("once: no path reaches {label}, so it's left out") }
 
-  output = listing.plain(parsed.program)
+  loops: Loops = if options.assume_loops_end { :always_end } else { :may_not_end }
+  optimized = optimizer.optimize(parsed.program, loops)
+  output = "ANALYSIS\n\n{tables.render(parsed.program, optimized, loops)}"
+    + "\nNEW PROGRAM\n\n{listing.plain(optimized.program)}"
   io.with_stdout(add => add(output)) catch e {
     return report_error(3, "the output is incomplete: {e.text()}")
   }

@@ -12,7 +12,7 @@ fn with_tool(scene: fn()) {
 
 test "a program is read from a file or from standard input" with scenarios {
   with_tool(() => {
-    expect run_command("diamond").stdout.contains("  y = a + b\n")
+    expect run_command("diamond").stdout.contains("  y = t1\n")
     expect run_command("-", input: diamond) == run_command("diamond")
   })
 }

@@ -73,6 +73,16 @@ pub fn Exit.successors(self) -> List<Int> {
   }
 }
 
+// Returns each edge once, as the positions of the blocks that it leaves and enters.
+pub fn Program.edges(self) -> List<(Int, Int)> {
+  var edges = List<(Int, Int)>()
+  for from, block in @blocks {
+    for to in block.exit.successors() { edges.push((from, to)) }
+  }
+
+  edges
+}
+
 // Returns, for each block, the blocks that can come just before it.
 pub fn Program.predecessors(self) -> List<List<Int>> {
   var sources = List.filled(@blocks.size, List<Int>())

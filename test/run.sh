@@ -3,7 +3,7 @@
 set -eu
 
 printf 'top:\n  x = a + b\n  return x\n' > program
-"$PROGRAM" - < program | diff program -
+"$PROGRAM" - < program | grep -q 'It stays where it is'
 
 code=0
 "$PROGRAM" missing 2> err || code=$?
