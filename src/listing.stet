@@ -1,5 +1,6 @@
 // Writes a program in the form that the parser reads.
-import ./program { Assignment, Exit, Expression, Operand, Program }
+import ./optimizer { Move, Optimized }
+import ./program { Assignment, Block, Exit, Expression, Operand, Program }
 
 fn operand(written: Operand) -> Text {
   match written {
@@ -29,12 +30,52 @@ fn exit(code: Program, written: Exit) -> Text {
   }
 }
 
-pub fn plain(code: Program) -> Text {
+// Says what the optimizer did to make this assignment, if anything.
+fn remark(moves: [Move], assignments: [Assignment], index: Int) -> Text? {
+  written = assignments[index]
+  if moves.any(move => move.temporary == written.target) {
+    return if is_saved(assignments, index) { "saved for reuse" } else { "inserted" }
+  }
+
+  move = try moves.first_where(each => written.value == :operand(:variable(each.temporary)))
+  is_just_saved = index > 0 and assignments[index - 1].target == move.temporary
+  if is_just_saved { none } else { "was {expression(move.plan.expression)}" }
+}
+
+// A saved value is copied to its old target straight away, and an inserted one isn't.
+fn is_saved(assignments: [Assignment], index: Int) -> Bool {
+  assignments.get(index + 1) is some(next)
+    and next.value == :operand(:variable(assignments[index].target))
+}
+
+fn line(text: Str, comment: Text?) -> Text {
+  if comment is some(words) { "{text.pad_end(24)}  # {words}\n" } else { "{text}\n" }
+}
+
+fn body(code: Program, moves: [Move], block: Block) -> Text {
   var text = ""
-  for block in code.blocks {
-    text.add("{block.label}:\n")
-    for each in block.assignments { text.add("  {assignment(each)}\n") }
-    text.add("  {exit(code, block.exit)}\n")
+  for index, each in block.assignments {
+    text.add(line("  {assignment(each)}", remark(moves, block.assignments, index)))
+  }
+
+  text + "  {exit(code, block.exit)}\n"
+}
+
+pub fn plain(code: Program) -> Text {
+  code.blocks.map(block => "{block.label}:\n{body(code, [], block)}").join("")
+}
+
+// Adds a comment to each change, and puts a block that splits an edge just after its branch.
+pub fn annotated(original: Program, optimized: Optimized) -> Text {
+  code = optimized.program
+  var text = ""
+  for block in code.blocks[..original.blocks.size] {
+    text.add("{block.label}:\n{body(code, optimized.moves, block)}")
+    for to in block.exit.successors() {
+      if to < original.blocks.size { continue }
+      text.add(line("{code.blocks[to].label}:", "splits an edge"))
+      text.add(body(code, optimized.moves, code.blocks[to]))
+    }
   }
 
   text

@@ -12,6 +12,7 @@ import ./tables
 data Options {
   file: cli.FileOrDash,    // the program, or - for standard input
   assume_loops_end: Bool,  // move calculations above loops, as textbooks do
+  program_only: Bool,      // print just the new program
 }
 
 Options is cli.Cli { file as "FILE" }
@@ -36,8 +37,13 @@ fn main() -> u8 {
 
   loops: Loops = if options.assume_loops_end { :always_end } else { :may_not_end }
   optimized = optimizer.optimize(parsed.program, loops)
-  output = "ANALYSIS\n\n{tables.render(parsed.program, optimized, loops)}"
-    + "\nNEW PROGRAM\n\n{listing.plain(optimized.program)}"
+  new_program = listing.annotated(parsed.program, optimized)
+  output = if options.program_only {
+    new_program
+  } else {
+    "ANALYSIS\n\n{tables.render(parsed.program, optimized, loops)}\nNEW PROGRAM\n\n{new_program}"
+  }
+
   io.with_stdout(add => add(output)) catch e {
     return report_error(3, "the output is incomplete: {e.text()}")
   }

@@ -12,7 +12,7 @@ fn with_tool(scene: fn()) {
 
 test "a program is read from a file or from standard input" with scenarios {
   with_tool(() => {
-    expect run_command("diamond").stdout.contains("  y = t1\n")
+    expect run_command("diamond").stdout.contains("  y = t1 ")
     expect run_command("-", input: diamond) == run_command("diamond")
   })
 }
@@ -32,5 +32,13 @@ test "a mistake in the program exits with 1, and a missing file with 2" with sce
       == CommandResult { exit_code: 1, stderr: "once: the program isn't UTF-8 text\n" }
     expect run_command("x")
       == CommandResult { exit_code: 2, stderr: "once: \"x\": no such file or folder\n" }
+  })
+}
+
+test "the new program can be printed alone, and read back in" with scenarios {
+  with_tool(() => {
+    once = run_command("--program-only diamond").stdout
+    twice = run_command("--program-only -", input: once).stdout
+    expect twice.lines() == once.lines().map(line => line.cut('#').0.trim_end())
   })
 }
