@@ -6,16 +6,34 @@ import ./analysis { Loops }
 import ./listing
 import ./optimizer
 import ./parser
+import ./program { Program }
+import ./samples { MaxSteps }
 import ./tables
 
 // Removes repeated calculations from a program by lazy code motion, and shows how.
 data Options {
-  file: cli.FileOrDash,    // the program, or - for standard input
-  assume_loops_end: Bool,  // move calculations above loops, as textbooks do
-  program_only: Bool,      // print just the new program
+  file: cli.FileOrDash,           // the program, or - for standard input
+  runs: List<Text>,               // inputs for a sample run, such as "a=1 b=2"
+  max_steps: MaxSteps = 100_000,  // give up on a run after this many blocks
+  assume_loops_end: Bool,         // move calculations above loops, as textbooks do
+  program_only: Bool,             // print just the new program
 }
 
-Options is cli.Cli { file as "FILE" }
+Options is cli.Cli { file as "FILE", runs as "-r --run INPUTS" }
+
+fn report(code: Program, options: Options) -> Text {
+  given_inputs = options.runs.map(run => samples.parse_inputs(run, code))
+  loops: Loops = if options.assume_loops_end { :always_end } else { :may_not_end }
+  optimized = optimizer.optimize(code, loops)
+  new_program = listing.annotated(code, optimized)
+  if options.program_only { return new_program }
+
+  runs =
+    given_inputs.map(inputs => samples.compare(code, optimized.program, inputs, options.max_steps))
+  "ANALYSIS\n\n{tables.render(code, optimized, loops)}"
+    + "\nNEW PROGRAM\n\n{new_program}"
+    + "\nSAMPLE RUNS\n{samples.render(code, runs)}"
+}
 
 // Prints the message on standard error, with any control characters escaped, and returns the code.
 fn report_error(exit_code: u8, message: Str) -> u8 {
@@ -35,13 +53,8 @@ fn main() -> u8 {
 
   for label in parsed.unreachable { Log.line("once: no path reaches {label}, so it's left out") }
 
-  loops: Loops = if options.assume_loops_end { :always_end } else { :may_not_end }
-  optimized = optimizer.optimize(parsed.program, loops)
-  new_program = listing.annotated(parsed.program, optimized)
-  output = if options.program_only {
-    new_program
-  } else {
-    "ANALYSIS\n\n{tables.render(parsed.program, optimized, loops)}\nNEW PROGRAM\n\n{new_program}"
+  output = report(parsed.program, options) catch bad {
+    return report_error(2, "--run: {bad.message}")
   }
 
   io.with_stdout(add => add(output)) catch e {

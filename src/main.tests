@@ -42,3 +42,23 @@ test "the new program can be printed alone, and read back in" with scenarios {
     expect twice.lines() == once.lines().map(line => line.cut('#').0.trim_end())
   })
 }
+
+test "each --run is a sample run, and a bad one exits with 2" with scenarios {
+  with_tool(() => {
+    output = run_command("diamond --run a=1,b=2,c=1 -r a=1,b=2,c=0").stdout
+    expect output.contains("run 1: a=1 b=2 c=1") and output.contains("a + b             2      1")
+    expect output.contains("run 2: a=1 b=2 c=0") and output.contains("a + b             1      1")
+    expect run_command("diamond --run q=1")
+      == CommandResult { exit_code: 2, stderr: "once: --run: the program has no variable 'q'\n" }
+    expect run_command("diamond --max-steps 0").exit_code == 2
+  })
+}
+
+test "--assume-loops-end moves a division above a loop that may not end" with scenarios {
+  source = "a:\nif c goto l else j\nl:\nx = p / q\ngoto j\nj:\nif d goto j else u\n"
+    + "u:\ny = p / q\nreturn"
+  with_tool(() => {
+    expect not run_command("-", input: source).stdout.contains("It's inserted")
+    expect run_command("--assume-loops-end -", input: source).stdout.contains("inserted on a -> j")
+  })
+}

@@ -1,0 +1,67 @@
+import ./optimizer
+import ./parser
+
+const diamond: [u8] = embed "../examples/diamond.txt"
+const do_while: [u8] = embed "../examples/loop.txt"
+const endless: [u8] = embed "../examples/endless.txt"
+
+fn rendered(source: [u8], inputs: Str, max_steps: MaxSteps = 1000) -> Text {
+  code = parser.parse(source.utf8_lossy()).program
+  optimized = optimizer.optimize(code, :may_not_end).program
+  render(code, [compare(code, optimized, parse_inputs(inputs, code), max_steps)])
+}
+
+test "a run shows its path, both results and the counts" {
+  expect rendered(do_while, "a=2,b=-3 n=3") == """
+
+    --- run 1: a=2 b=-3 n=3 ---
+
+    path    entry -> body -> body -> body -> done
+    before  returns -18
+    after   returns -18
+
+    evaluations  before  after  saved
+    a * b             3      1      2
+    sum + step        3      3      0
+    n - 1             3      3      0
+    n > 0             3      3      0
+    total            12     10      2
+
+    """
+}
+
+test "a long path is cut short" {
+  expect rendered(do_while, "a=1 b=1 n=500").contains("body -> ... (502 blocks in all)\n")
+}
+
+test "a split edge doesn't use up the steps" {
+  expect rendered(diamond, "a=1 b=2 c=0", max_steps: 2).contains("after   returns 3\n")
+}
+
+test "a run that never needs a division doesn't start to fail at one" {
+  expect rendered(endless, "a=1 b=0 c=0 d=1").ends_with("""
+    before  is still running after 1,000 blocks (see --max-steps)
+    after   is still running after 1,000 blocks (see --max-steps)
+
+    The run didn't complete, so there are no counts to compare.
+
+    """)
+}
+
+test "each fault is named" {
+  expect rendered(diamond, "").contains("before  stops, since c has no value\n")
+  expect rendered(endless, "a=1 b=0 c=1").contains("before  stops at a division by zero\n")
+  expect rendered(diamond, "a=9223372036854775807 b=1 c=1").contains("doesn't fit in 64 bits\n")
+}
+
+fn mistake_in(inputs: Str) -> Text {
+  _ = rendered(diamond, inputs) catch BadInputs(bad) { return bad.message }
+  "none"
+}
+
+test mistake_in {
+  "a"       => "'a' isn't NAME=NUMBER"
+  "a=1.5"   => "'1.5' isn't a whole number that fits in 64 bits"
+  "z=1"     => "the program has no variable 'z'"
+  "a=1 a=2" => "'a' is given twice"
+}
