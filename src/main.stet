@@ -7,16 +7,17 @@ import ./listing
 import ./optimizer
 import ./parser
 import ./program { Program }
+import ./sampler
 import ./samples { MaxSteps }
 import ./tables
 
 // Removes repeated calculations from a program by lazy code motion, and shows how.
 data Options {
-  file: cli.FileOrDash,           // the program, or - for standard input
-  runs: List<Text>,               // inputs for a sample run, such as "a=1 b=2"
+  file: cli.FileOrDash,  // the program, or - for standard input
+  runs: List<Text>,  // inputs for a sample run, such as "a=1 b=2"; with none, some are picked
   max_steps: MaxSteps = 100_000,  // give up on a run after this many blocks
-  assume_loops_end: Bool,         // move calculations above loops, as textbooks do
-  program_only: Bool,             // print just the new program
+  assume_loops_end: Bool,  // move calculations above loops, as textbooks do
+  program_only: Bool,  // print just the new program
 }
 
 Options is cli.Cli { file as "FILE", runs as "-r --run INPUTS" }
@@ -28,8 +29,12 @@ fn report(code: Program, options: Options) -> Text {
   new_program = listing.annotated(code, optimized)
   if options.program_only { return new_program }
 
-  runs =
+  runs = if given_inputs.is_empty() {
+    sampler.pick_samples(code, optimized.program, options.max_steps)
+  } else {
     given_inputs.map(inputs => samples.compare(code, optimized.program, inputs, options.max_steps))
+  }
+
   "ANALYSIS\n\n{tables.render(code, optimized, loops)}"
     + "\nNEW PROGRAM\n\n{new_program}"
     + "\nSAMPLE RUNS\n{samples.render(code, runs)}"

@@ -32,16 +32,25 @@ pub data Program { blocks: List<Block> }
 
 pub fn Operand.is_variable(self, name: Str) -> Bool { self is :variable(own) and own == name }
 
+pub fn Expression.reads(self, name: Str) -> Bool {
+  @left.is_variable(name) or @right.is_variable(name)
+}
+
+pub fn Value.reads(self, name: Str) -> Bool {
+  match self {
+    :operand(operand) => operand.is_variable(name)
+    :expression(expression) => expression.reads(name)
+  }
+}
+
 pub fn Assignment.evaluates(self, expression: Expression) -> Bool {
   @value is :expression(own) and own == expression
 }
 
 // An assignment kills an expression if it assigns to one of its operands.
-pub fn Assignment.kills(self, expression: Expression) -> Bool {
-  expression.left.is_variable(@target) or expression.right.is_variable(@target)
-}
+pub fn Assignment.kills(self, expression: Expression) -> Bool { expression.reads(@target) }
 
-pub fn Value.operands(self) -> List<Operand> {
+fn Value.operands(self) -> List<Operand> {
   match self {
     :operand(operand) => [operand]
     :expression(expression) => [expression.left, expression.right]

@@ -1,0 +1,95 @@
+// Picks sample runs when none are given, by trying small inputs and keeping the runs that show
+// something new. The same program always gets the same runs.
+import random
+import ./flow { Equation }
+import ./program { Block, Expression, Program }
+import ./samples { MaxSteps, Sample }
+
+const max_samples = 6
+const max_tries = 300
+
+// The search stops early if its runs are long, as they are in a loop that never ends.
+const step_budget = 2_000_000
+
+// Says whether the variable's value at this block's start may be read.
+fn is_read_equation(block: Block, name: Str) -> Equation {
+  for assignment in block.assignments {
+    if assignment.value.reads(name) { return :given(true) }
+    if assignment.target == name { return :given(false) }
+  }
+
+  if block.exit.operands().any(operand => operand.is_variable(name)) { return :given(true) }
+  :some_of(block.exit.successors())
+}
+
+// Returns the variables that some path reads before it assigns to them.
+fn input_names(code: Program) -> List<Text> {
+  code.variables().keys().sorted().filter(name => {
+    flow.solve(code.blocks.map(block => is_read_equation(block, name)), start: false)[0]
+  })
+}
+
+fn numbers_in(code: Program) -> List<Int> {
+  var numbers = Set<Int>()
+  for expression in code.expressions() {
+    if expression.left is :number(number) { numbers.add(number) }
+    if expression.right is :number(number) { numbers.add(number) }
+  }
+
+  numbers.keys()
+}
+
+// A branch tests for 0, and a comparison often tests for one of the program's own numbers.
+fn pick_value(edit rng: random.Rng, numbers: [Int]) -> Int {
+  match rng.below(10) {
+    0..=1 => 0
+    2 => rng.between(-9, -1)
+    3..=4 if not numbers.is_empty() => {
+      number = numbers[rng.below(numbers.size)]
+      number.checked_add(rng.between(-1, 1)) else number
+    }
+    else => rng.between(1, 9)
+  }
+}
+
+// What the runs that were kept have shown.
+type Coverage { edges: Set<(Int, Int)> = Set(), savings: Set<Expression> = Set() }
+
+// Returns whether the sample took a new edge, or saved work on a new expression.
+fn Coverage.add(edit self, sample: Sample) -> Bool {
+  had = @edges.size + @savings.size
+  path = sample.before.path
+  for at in 1..path.size { @edges.add((path[at - 1], path[at])) }
+  for expression, count in sample.before.evaluations {
+    if sample.after.count(expression) < count { @savings.add(expression) }
+  }
+
+  @edges.size + @savings.size > had
+}
+
+// Returns completed runs. If it finds none, it returns one that shows what goes wrong.
+pub fn pick_samples(original: Program, optimized: Program, max_steps: MaxSteps) -> List<Sample> {
+  names = input_names(original)
+  numbers = numbers_in(original)
+  var rng = random.new(1), coverage = Coverage {}, steps = 0
+  var kept = List<Sample>(), incomplete = List<Sample>()
+  for attempt in 0..if names.is_empty() { 1 } else { max_tries } {
+    // The first try has no zeros, which make for a dull first example.
+    var inputs = Map<Text, Int>()
+    for name in names {
+      inputs[name] = if attempt == 0 { rng.between(2, 9) } else { pick_value(edit rng, numbers) }
+    }
+
+    sample = samples.compare(original, optimized, inputs, max_steps)
+    steps += sample.before.path.size
+    if sample.before.ending is :returned(_) {
+      if coverage.add(sample) or kept.is_empty() { kept.push(sample) }
+    } else if incomplete.is_empty() {
+      incomplete.push(sample)
+    }
+
+    if kept.size == max_samples or steps >= step_budget { break }
+  }
+
+  if kept.is_empty() { incomplete } else { kept }
+}
