@@ -1,4 +1,5 @@
 // Runs a program, and counts the expressions that it evaluates.
+import ./meaning
 import ./program { Assignment, Expression, Operand, Operator, Program }
 
 // Why a run stopped before it returned.
@@ -16,7 +17,9 @@ fn truth(is_true: Bool) -> Int {
 }
 
 // Returns none if there's no answer that fits in 64 bits.
-fn calculate(left: Int, operator: Operator, right: Int) -> Int? {
+pub fn calculate(left: Int, operator: Operator, right: Int) -> Int? {
+  claim never panics
+
   match operator {
     :add => left.checked_add(right)
     :subtract => left.checked_sub(right)
@@ -34,6 +37,9 @@ fn calculate(left: Int, operator: Operator, right: Int) -> Int? {
 }
 
 fn read(operand: Operand, variables: Map<Text, Int>) -> Int {
+  spec expected = meaning.operand_value(operand, SpecMap.of(variables))
+  claim if succeeds { expected == result } else { expected is none }
+
   match operand {
     :number(number) => number
     :variable(name) => variables.get(name) else fail Fault.no_value(name)
@@ -41,10 +47,28 @@ fn read(operand: Operand, variables: Map<Text, Int>) -> Int {
 }
 
 fn evaluate(expression: Expression, variables: Map<Text, Int>) -> Int {
+  spec expected = meaning.expression_value(expression, SpecMap.of(variables))
+  claim if succeeds { expected == result } else { expected is none }
+
   left = read(expression.left, variables)
   right = read(expression.right, variables)
   calculate(left, expression.operator, right)
     else fail if right == 0 { Fault.division_by_zero } else { Fault.overflow }
+}
+
+fn read_all(operands: [Operand], variables: Map<Text, Int>) -> List<Int> {
+  spec expected = meaning.values_of(operands, SpecMap.of(variables))
+  claim if succeeds { expected is some(all) and all == result } else { expected is none }
+
+  var values = List<Int>()
+  for at, operand in operands {
+    invariant meaning.values_of(operands[..at], SpecMap.of(variables)) is some(all)
+      and all == values
+
+    values.push(read(operand, variables))
+  }
+
+  values
 }
 
 fn assign_all(
@@ -52,11 +76,39 @@ fn assign_all(
   edit variables: Map<Text, Int>,
   edit evaluations: Map<Expression, Int>,
 ) {
-  for assignment in assignments {
+  spec start = SpecMap.of(old variables)
+  claim if succeeds {
+    identical(meaning.after_all(assignments, start), SpecMap.of(variables))
+  } else {
+    meaning.after_all(assignments, start) is none
+  }
+
+  claim if succeeds {
+    every counted: Expression {
+      (evaluations.get(counted) else 0)
+        == ((old evaluations).get(counted) else 0) + meaning.count_in(assignments, counted)
+    }
+  }
+
+  for at, assignment in assignments {
+    invariant identical(meaning.after_all(assignments[..at], start), SpecMap.of(variables))
+    invariant every counted: Expression {
+      (evaluations.get(counted) else 0)
+        == ((old evaluations).get(counted) else 0) + meaning.count_in(assignments[..at], counted)
+    }
+
+    proof meaning.runs_in_turn(assignments[..at + 1], assignments[at + 1..], start)
+    prove assignments[..at + 1] + assignments[at + 1..] == assignments
+    prove every counted: Expression {
+      meaning.count_in(assignments[..at + 1], counted)
+        == meaning.count_in(assignments[..at], counted)
+          + if assignment.evaluates(counted) { 1 } else { 0 }
+    }
+
     value = match assignment.value {
       :operand(operand) => read(operand, variables)
       :expression(expression) => {
-        evaluations.increment(expression)
+        evaluations.get_or_insert(expression, 0) += 1
         evaluate(expression, variables)
       }
     }
@@ -73,15 +125,34 @@ fn walk(
   edit path: List<Int>,
   edit evaluations: Map<Expression, Int>,
 ) -> List<Int> {
+  spec expected = meaning.results_from(code.blocks, 0, SpecMap.of(inputs), max_steps)
+  claim if succeeds { expected is some(all) and all == result } else { expected is none }
+  claim if succeeds {
+    every counted: Expression {
+      (evaluations.get(counted) else 0)
+        == ((old evaluations).get(counted) else 0)
+          + meaning.count_from(code.blocks, 0, SpecMap.of(inputs), max_steps, counted)
+    }
+  }
+
   var variables = copy inputs, at = 0
-  for _ in 0..max_steps {
+  for step in 0..max_steps {
+    invariant expected
+      == meaning.results_from(code.blocks, at, SpecMap.of(variables), max_steps - step)
+    invariant every counted: Expression {
+      (evaluations.get(counted) else 0)
+          + meaning.count_from(code.blocks, at, SpecMap.of(variables), max_steps - step, counted)
+        == ((old evaluations).get(counted) else 0)
+          + meaning.count_from(code.blocks, 0, SpecMap.of(inputs), max_steps, counted)
+    }
+
     path.push(at)
     block = code.blocks[at]
     assign_all(block.assignments, edit variables, edit evaluations)
     match block.exit {
       :jump(to) => at = to
       :branch(condition, yes, no) => at = if read(condition, variables) != 0 { yes } else { no }
-      :finish(results) => return results.map(operand => read(operand, variables))
+      :finish(results) => return read_all(results, variables)
     }
   }
 
@@ -90,6 +161,20 @@ fn walk(
 
 // A step is one visit to a block.
 pub fn run(code: Program, inputs: Map<Text, Int>, max_steps: Int) -> Run {
+  spec expected = meaning.results_from(code.blocks, 0, SpecMap.of(inputs), max_steps)
+  claim if result.ending is :returned(results) {
+    expected is some(all) and all == results
+  } else {
+    expected is none
+  }
+
+  claim if result.ending is :returned(_) {
+    every counted: Expression {
+      result.count(counted)
+        == meaning.count_from(code.blocks, 0, SpecMap.of(inputs), max_steps, counted)
+    }
+  }
+
   var path = List<Int>(), evaluations = Map<Expression, Int>()
   results = walk(code, inputs, max_steps, edit path, edit evaluations) catch fault {
     return Run { ending: :stopped(fault), path, evaluations }
