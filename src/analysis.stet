@@ -1,13 +1,30 @@
 // Works out where an expression is available, and where it's sure to be needed (or "anticipated").
 import ./flow { Equation }
-import ./program { Assignment, Expression, Program }
+import ./program { Assignment, Block, Expression, Program }
 
 // What some assignments do first, or do last, to an expression.
 pub type Event = evaluation | kill | nothing
 
 // `a = a + b` evaluates `a + b` first, and kills it last.
+pub spec fn first_of(assignments: [Assignment], expression: Expression) -> Event {
+  first = assignments.first() else return :nothing
+  if first.evaluates(expression) { return :evaluation }
+  if first.kills(expression) { :kill } else { first_of(assignments[1..], expression) }
+}
+
+pub spec fn last_of(assignments: [Assignment], expression: Expression) -> Event {
+  last = assignments.last() else return :nothing
+  if last.kills(expression) { return :kill }
+  if last.evaluates(expression) { return :evaluation }
+  last_of(assignments[..assignments.size - 1], expression)
+}
+
 pub fn first_event(assignments: [Assignment], expression: Expression) -> Event {
-  for assignment in assignments {
+  claim result == first_of(assignments, expression)
+
+  for at, assignment in assignments {
+    invariant first_of(assignments[at..], expression) == first_of(assignments, expression)
+
     if assignment.evaluates(expression) { return :evaluation }
     if assignment.kills(expression) { return :kill }
   }
@@ -16,7 +33,11 @@ pub fn first_event(assignments: [Assignment], expression: Expression) -> Event {
 }
 
 pub fn last_event(assignments: [Assignment], expression: Expression) -> Event {
-  for assignment in reverse assignments {
+  claim result == last_of(assignments, expression)
+
+  for at, assignment in reverse assignments {
+    invariant last_of(assignments[..at], expression) == last_of(assignments, expression)
+
     if assignment.kills(expression) { return :kill }
     if assignment.evaluates(expression) { return :evaluation }
   }
@@ -49,6 +70,48 @@ pub data Facts {
 // Whether a path that goes round a loop for ever counts as a path.
 pub type Loops = may_not_end | always_end
 
+// What the optimizer relies on: the facts agree across each block, and along each edge.
+pub spec fn fits_block(block: Block, expression: Expression, facts: Facts) -> Bool {
+  facts.first == first_of(block.assignments, expression)
+    and facts.last == last_of(block.assignments, expression)
+    and facts.needed_in == passes(facts.first, facts.needed_out)
+    and facts.available_out == passes(facts.last, facts.available_in)
+    and not (block.exit is :finish(_) and facts.needed_out)
+}
+
+pub spec fn fits_edge(from: Facts, to: Facts) -> Bool {
+  (to.needed_in or not from.needed_out) and (from.available_out or not to.available_in)
+}
+
+pub spec fn fits(blocks: [Block], expression: Expression, facts: [Facts]) -> Bool {
+  facts.size == blocks.size > 0
+    and not facts[0].available_in
+    and (every at, block in blocks { fits_block(block, expression, facts[at]) })
+    and every from, block in blocks {
+      every to in 0..blocks.size {
+        if block.exit.leads_to(to) { fits_edge(facts[from], facts[to]) }
+      }
+    }
+}
+
+// This path never needs the value that the expression has at its start. Without evaluating it, the
+// path goes on until it assigns to an operand, returns, or joins itself and goes round for ever.
+pub spec fn does_without(
+  blocks: [Block],
+  expression: Expression,
+  path: [Int],
+  loops: Loops,
+) -> Bool {
+  last = path.last() else return false
+  (every at in path {
+    0 <= at < blocks.size and first_of(blocks[at].assignments, expression) != :evaluation
+  })
+    and (every step in 1..path.size { blocks[path[step - 1]].exit.leads_to(path[step]) })
+    and (first_of(blocks[last].assignments, expression) == :kill
+      or blocks[last].exit is :finish(_)
+      or (loops is :may_not_end and any at in path { blocks[last].exit.leads_to(at) }))
+}
+
 // `neighbors` are the blocks that the fact flows in from. It doesn't come from outside the program.
 fn equation(event: Event, neighbors: [Int]) -> Equation {
   match event {
@@ -58,26 +121,68 @@ fn equation(event: Event, neighbors: [Int]) -> Equation {
   }
 }
 
+spec fn is_true_of_all(neighbors: [Int], values: [Bool]) -> Bool {
+  neighbors.size > 0
+    and every neighbor in neighbors { 0 <= neighbor < values.size and values[neighbor] }
+}
+
+// The fact can stay away from this group of blocks: each one kills it, or has nothing to do with it
+// and gets it from nowhere or from within the group.
+spec fn is_cut_off(events: [Event], neighbors: [List<Int>], group: [Int]) -> Bool {
+  neighbors.size == events.size and every at in group {
+    0 <= at < events.size and match events[at] {
+      :evaluation => false
+      :kill => true
+      :nothing => neighbors[at].is_empty() or any neighbor in neighbors[at] { group.has(neighbor) }
+    }
+  }
+}
+
+// Returns, for each block, whether the fact is true once it has flowed through the block.
+fn propagate(events: [Event], neighbors: [List<Int>], start: Bool) -> List<Bool> {
+  require neighbors.size == events.size
+  claim result.size == events.size
+  claim every at, event in events {
+    result[at] == passes(event, is_true_of_all(neighbors[at], result))
+  }
+
+  claim every group: List<Int> {
+    if not start and is_cut_off(events, neighbors, group) {
+      every at in group { not result[at] }
+    }
+  }
+
+  equations = List.filled_by(events.size, at => equation(events[at], neighbors[at]))
+  prove every group: List<Int> {
+    if is_cut_off(events, neighbors, group) { flow.is_unsupported(equations, group) }
+  }
+
+  flow.solve(equations, start)
+}
+
 fn meet(neighbors: [Int], values: [Bool]) -> Bool {
+  claim result == is_true_of_all(neighbors, values)
+
   not neighbors.is_empty() and neighbors.all(neighbor => values[neighbor])
 }
 
 // Returns the facts for each block.
 pub fn analyze(code: Program, expression: Expression, loops: Loops) -> List<Facts> {
+  claim fits(code.blocks, expression, result)
+  claim every path: List<Int> {
+    if does_without(code.blocks, expression, path, loops) { not result[path[0]].needed_in }
+  }
+
   count = code.blocks.size
   first = code.blocks.map(block => first_event(block.assignments, expression))
   last = code.blocks.map(block => last_event(block.assignments, expression))
   predecessors = code.predecessors()
   successors = code.blocks.map(block => block.exit.successors())
 
-  available_out =
-    flow.solve(List.filled_by(count, at => equation(last[at], predecessors[at])), start: true)
-  needed_in = flow.solve(
-    List.filled_by(count, at => equation(first[at], successors[at])),
-    start: loops is :always_end,
-  )
+  available_out = propagate(last, predecessors, start: true)
+  needed_in = propagate(first, successors, start: loops is :always_end)
 
-  List.filled_by(count, at => Facts {
+  facts = List.filled_by(count, at => Facts {
     first: first[at],
     last: last[at],
     available_in: meet(predecessors[at], available_out),
@@ -85,4 +190,50 @@ pub fn analyze(code: Program, expression: Expression, loops: Loops) -> List<Fact
     needed_in: needed_in[at],
     needed_out: meet(successors[at], needed_in),
   })
+
+  prove fits(code.blocks, expression, facts)
+  prove every path: List<Int> {
+    if loops is :always_end and does_without(code.blocks, expression, path, loops) {
+      not facts[path[0]].needed_in
+    }
+  } by {
+    finite_path_shows_no_need(code.blocks, expression, facts, path)
+  }
+
+  prove every path: List<Int> {
+    if loops is :may_not_end and does_without(code.blocks, expression, path, loops) {
+      not facts[path[0]].needed_in
+    }
+  } by {
+    path_goes_on(code.blocks, expression, path)
+    prove is_cut_off(first, successors, path)
+  }
+
+  facts
+}
+
+proof fn finite_path_shows_no_need(
+  blocks: [Block],
+  expression: Expression,
+  facts: [Facts],
+  path: [Int],
+) {
+  require fits(blocks, expression, facts), does_without(blocks, expression, path, :always_end)
+  claim not facts[path[0]].needed_in
+
+  if path.size > 1 {
+    finite_path_shows_no_need(blocks, expression, facts, path[1..])
+    prove blocks[path[0]].exit.leads_to(path[1])
+  }
+}
+
+proof fn path_goes_on(blocks: [Block], expression: Expression, path: [Int]) {
+  require does_without(blocks, expression, path, :may_not_end)
+  claim every at in path {
+    first_of(blocks[at].assignments, expression) == :kill
+      or blocks[at].exit is :finish(_)
+      or any to in path { blocks[at].exit.leads_to(to) }
+  }
+
+  prove every step in 0..path.size - 1 { blocks[path[step]].exit.leads_to(path[step + 1]) }
 }

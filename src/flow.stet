@@ -3,7 +3,29 @@
 // An unknown is either given, or true if all or some of the listed unknowns are.
 pub type Equation = given(Bool) | all_of(List<Int>) | some_of(List<Int>)
 
+// The value that an equation gives its unknown, when the unknowns have these values.
+pub spec fn right_side(equation: Equation, values: [Bool]) -> Bool {
+  match equation {
+    :given(value) => value
+    :all_of(others) => every other in others { 0 <= other < values.size and values[other] }
+    :some_of(others) => any other in others { 0 <= other < values.size and values[other] }
+  }
+}
+
+// Nothing outside this group of unknowns forces any of them to be true.
+pub spec fn is_unsupported(equations: [Equation], group: [Int]) -> Bool {
+  every at in group {
+    0 <= at < equations.size and match equations[at] {
+      :given(value) => not value
+      :all_of(others) => any other in others { group.has(other) }
+      :some_of(others) => every other in others { group.has(other) }
+    }
+  }
+}
+
 fn Equation.value(self, values: [Bool]) -> Bool {
+  claim result == right_side(self, values)
+
   match self {
     :given(value) => value
     :all_of(others) => others.all(other => values[other])
@@ -14,11 +36,39 @@ fn Equation.value(self, values: [Bool]) -> Bool {
 // Unknowns that depend only on each other, round a loop, could all be true or all be false. They
 // get `start`, so true gives the greatest solution and false the least.
 pub fn solve(equations: [Equation], start: Bool) -> List<Bool> {
+  claim result.size == equations.size
+  claim every at, equation in equations { result[at] == right_side(equation, result) }
+  claim every group: List<Int> {
+    if not start and is_unsupported(equations, group) {
+      every at in group { not result[at] }
+    }
+  }
+
   var values = List.filled(equations.size, start), is_forward = true
   loop {
+    invariant values.size == equations.size
+    invariant every group: List<Int> {
+      if not start and is_unsupported(equations, group) {
+        every i in group { not values[i] }
+      }
+    }
+
     // Sweeping each way in turn makes few sweeps enough, whichever way the facts flow.
     var has_changed = false
     for step in 0..equations.size {
+      invariant values.size == equations.size
+      invariant every group: List<Int> {
+        if not start and is_unsupported(equations, group) {
+          every i in group { not values[i] }
+        }
+      }
+
+      invariant has_changed or every i, equation in equations {
+        if (if is_forward { i < step } else { i >= equations.size - step }) {
+          values[i] == right_side(equation, values)
+        }
+      }
+
       at = if is_forward { step } else { equations.size - 1 - step }
       value = equations[at].value(values)
       if value != values[at] {

@@ -73,8 +73,19 @@ fn Exit.stays_within(self, block_count: Int) -> Bool {
   }
 }
 
+pub spec fn Exit.leads_to(self, to: Int) -> Bool {
+  match self {
+    :jump(only) => to == only
+    :branch(_, yes, no) => to == yes or to == no
+    :finish(_) => false
+  }
+}
+
 // Returns each block that can come next, once.
 pub fn Exit.successors(self) -> List<Int> {
+  claim every to: Int { result.has(to) == @leads_to(to) }
+  claim result.is_empty() == (self is :finish(_))
+
   match self {
     :jump(to) => [to]
     :branch(_, yes, no) => if yes == no { [yes] } else { [yes, no] }
@@ -94,9 +105,35 @@ pub fn Program.edges(self) -> List<(Int, Int)> {
 
 // Returns, for each block, the blocks that can come just before it.
 pub fn Program.predecessors(self) -> List<List<Int>> {
+  claim result.size == @blocks.size
+  claim every to, sources in result {
+    every from: Int {
+      sources.has(from) == (0 <= from < @blocks.size and @blocks[from].exit.leads_to(to))
+    }
+  }
+
   var sources = List.filled(@blocks.size, List<Int>())
   for from, block in @blocks {
-    for to in block.exit.successors() { sources[to].push(from) }
+    invariant sources.size == @blocks.size
+    invariant every to, listed in sources {
+      every other: Int {
+        listed.has(other) == (0 <= other < from and @blocks[other].exit.leads_to(to))
+      }
+    }
+
+    targets = block.exit.successors()
+    for done, to in targets {
+      invariant sources.size == @blocks.size
+      invariant every at, listed in sources {
+        every other: Int {
+          listed.has(other)
+            == ((0 <= other < from and @blocks[other].exit.leads_to(at))
+              or (other == from and targets[..done].has(at)))
+        }
+      }
+
+      sources[to].push(from)
+    }
   }
 
   sources
