@@ -3,7 +3,7 @@
 // nothing.
 import ./analysis { Facts, Loops }
 import ./flow { Equation }
-import ./program { Expression, Program }
+import ./program { Block, Expression, Program }
 
 // Each list has an item for each block.
 pub data Plan {
@@ -39,6 +39,36 @@ pub fn Plan.is_known(self, at: Int) -> Bool {
 // Whether this block's first evaluation is replaced by a value from before the block.
 pub fn Plan.reuses(self, at: Int) -> Bool { @facts[at].first is :evaluation and @is_known(at) }
 
+// What the optimizer relies on. A calculation is only put off where it's needed and missing, and
+// only if every edge that leads there has put it off. A value that's reused has been kept.
+pub spec fn Plan.fits(self, blocks: [Block]) -> Bool {
+  @sinks_safely(blocks) and @is_kept.size == blocks.size and every from, block in blocks {
+    every to in 0..blocks.size {
+      if block.exit.leads_to(to) and not @inserts(from, to) and @inherits(to) { @is_kept[from] }
+    }
+  }
+}
+
+spec fn Plan.sinks_safely(self, blocks: [Block]) -> Bool {
+  analysis.fits(blocks, @expression, @facts)
+    and @is_later.size == blocks.size
+    and not @is_known(0)
+    and (every at, facts in @facts {
+      if @is_later[at] { facts.needed_in and not facts.available_in }
+    })
+    and every from, block in blocks {
+      every to in 0..blocks.size {
+        if block.exit.leads_to(to) and @is_later[to] { @is_due(from, to) }
+      }
+    }
+}
+
+// Whether this block reuses the temporary's value, or hands it on.
+pub spec fn Plan.inherits(self, at: Int) -> Bool {
+  0 <= at < min(@facts.size, min(@is_later.size, @is_kept.size))
+    and (@reuses(at) or (@facts[at].first is :nothing and @is_kept[at]))
+}
+
 // A calculation sinks into a block if it's due on every edge that leads there.
 fn later_equation(facts: [Facts], at: Int, predecessors: [Int]) -> Equation {
   if not facts[at].needed_in or facts[at].available_in { return :given(false) }
@@ -49,12 +79,34 @@ fn later_equation(facts: [Facts], at: Int, predecessors: [Int]) -> Equation {
 
 // The value is kept if a next block reuses it or hands it on, unless their edge calculates it anew.
 fn kept_equation(plan: Plan, at: Int, successors: [Int]) -> Equation {
+  claim every is_kept: List<Bool> {
+    every to in successors {
+      if 0 <= to < min(plan.facts.size, min(plan.is_later.size, is_kept.size))
+          and not plan.inserts(at, to)
+          and (plan.reuses(to) or (plan.facts[to].first is :nothing and is_kept[to])) {
+        flow.right_side(result, is_kept)
+      }
+    }
+  }
+
   heirs = successors.filter(to => not plan.inserts(at, to))
   if heirs.any(to => plan.reuses(to)) { return :given(true) }
   :some_of(heirs.filter(to => plan.facts[to].first is :nothing))
 }
 
 pub fn plan(code: Program, expression: Expression, loops: Loops) -> Plan {
+  claim result.expression == expression and result.fits(code.blocks)
+
+  // No calculation is inserted ahead of a path that does without it.
+  claim every from, block in code.blocks {
+    every path: List<Int> {
+      if analysis.does_without(code.blocks, expression, path, loops)
+          and block.exit.leads_to(path[0]) {
+        not result.inserts(from, path[0])
+      }
+    }
+  }
+
   count = code.blocks.size
   facts = analysis.analyze(code, expression, loops)
   predecessors = code.predecessors()
@@ -64,10 +116,21 @@ pub fn plan(code: Program, expression: Expression, loops: Loops) -> Plan {
   )
 
   placed = Plan { expression, facts, is_later, is_kept: [] }
-  is_kept = flow.solve(
-    List.filled_by(count, at => kept_equation(placed, at, code.blocks[at].exit.successors())),
-    start: false,
-  )
+  prove placed.sinks_safely(code.blocks)
+  successors = code.blocks.map(block => block.exit.successors())
+  kept_equations = List.filled_by(count, at => kept_equation(placed, at, successors[at]))
+  planned = Plan { ..placed, is_kept: flow.solve(kept_equations, start: false) }
+  prove planned.sinks_safely(code.blocks)
+  prove every from, block in code.blocks {
+    every to in 0..count {
+      if block.exit.leads_to(to) and not planned.inserts(from, to) and planned.inherits(to) {
+        planned.is_kept[from]
+      }
+    }
+  } by {
+    prove successors[from].has(to)
+    prove flow.right_side(kept_equations[from], planned.is_kept)
+  }
 
-  Plan { ..placed, is_kept }
+  planned
 }
