@@ -2,6 +2,7 @@
 import ./analysis { Loops, first_event, last_event, passes }
 import ./placement { Plan }
 import ./program { Assignment, Block, Exit, Program }
+import ./rewriting
 
 // One expression's plan, and the variable that holds its value where the plan needs one.
 pub data Move { plan: Plan, temporary: Text }
@@ -10,8 +11,22 @@ pub data Move { plan: Plan, temporary: Text }
 pub data Optimized { program: Program, moves: List<Move> }
 
 fn plan_moves(code: Program, loops: Loops) -> List<Move> {
+  claim rewriting.are_sound(code, result)
+
+  expressions = code.expressions()
   var taken = code.variables(), moves = List<Move>()
-  for expression in code.expressions() {
+  for done, expression in expressions {
+    invariant moves.size == done and rewriting.are_distinct(moves)
+    invariant every name: Text {
+      if code.mentions(name) { taken.has(name) }
+    }
+
+    invariant every at, move in moves {
+      move.plan.expression == expressions[at] and taken.has(move.temporary)
+    }
+
+    invariant every move in moves { move.plan.fits(code.blocks) and rewriting.is_new(code, move) }
+
     temporary = program.unused_name("t{moves.size + 1}", taken)
     taken.add(temporary)
     moves.push(Move { plan: placement.plan(code, expression, loops), temporary })
@@ -20,11 +35,11 @@ fn plan_moves(code: Program, loops: Loops) -> List<Move> {
   moves
 }
 
-fn Move.calculation(self) -> Assignment {
+pub fn Move.calculation(self) -> Assignment {
   Assignment { target: @temporary, value: :expression(@plan.expression) }
 }
 
-fn Move.copy_to(self, target: Str) -> Assignment {
+pub fn Move.copy_to(self, target: Str) -> Assignment {
   Assignment { target, value: :operand(:variable(@temporary)) }
 }
 
@@ -40,6 +55,9 @@ fn Move.is_wanted_before(self, at: Int, rest: [Assignment]) -> Bool {
 
 // Returns what replaces one of block `at`'s assignments.
 fn replacement(moves: [Move], at: Int, assignments: [Assignment], index: Int) -> List<Assignment> {
+  proved require every move in moves { move.plan.covers(at) }
+  claim result == rewriting.replaced(moves, at, assignments, index)
+
   assignment = assignments[index]
   move =
     moves.first_where(each => assignment.evaluates(each.plan.expression)) else return [assignment]
@@ -51,14 +69,27 @@ fn replacement(moves: [Move], at: Int, assignments: [Assignment], index: Int) ->
 }
 
 fn rewrite_assignments(moves: [Move], at: Int, assignments: [Assignment]) -> List<Assignment> {
+  proved require every move in moves { move.plan.covers(at) }
+  claim result == rewriting.rewritten(moves, at, assignments, assignments.size)
+
   var rewritten = List<Assignment>()
-  for index in 0..assignments.size { rewritten.append(replacement(moves, at, assignments, index)) }
+  for index in 0..assignments.size {
+    invariant rewritten == rewriting.rewritten(moves, at, assignments, index)
+
+    rewritten.append(replacement(moves, at, assignments, index))
+  }
+
   rewritten
 }
 
 fn insertions(moves: [Move], from: Int, to: Int) -> List<Assignment> {
+  proved require every move in moves { move.plan.covers(from) and move.plan.covers(to) }
+  claim result == rewriting.inserted(moves, from, to)
+
   var inserted = List<Assignment>()
-  for move in moves {
+  for done, move in moves {
+    invariant inserted == rewriting.inserted(moves[..done], from, to)
+
     if move.plan.inserts(from, to) { inserted.push(move.calculation()) }
   }
 
@@ -71,6 +102,17 @@ type Splits { blocks: List<Block>, labels: Set<Text> }
 // Returns where one side of a branch should now go. A calculation can't go before the branch, where
 // the other side would pay for it too, so it gets a block of its own on the edge.
 fn Splits.route(edit self, code: Program, moves: [Move], from: Int, to: Int) -> Int {
+  proved require 0 <= to < code.blocks.size
+  proved require every move in moves { move.plan.covers(from) and move.plan.covers(to) }
+  claim (old @blocks).is_prefix_of(@blocks)
+  claim rewriting.is_route(
+    @blocks,
+    code.blocks.size,
+    result,
+    rewriting.inserted(moves, from, to),
+    to,
+  )
+
   assignments = insertions(moves, from, to)
   if assignments.is_empty() { return to }
   label = program.unused_name("{code.blocks[from].label}_to_{code.blocks[to].label}", @labels)
@@ -80,6 +122,10 @@ fn Splits.route(edit self, code: Program, moves: [Move], from: Int, to: Int) -> 
 }
 
 fn rewrite_block(code: Program, moves: [Move], at: Int, edit splits: Splits) -> Block {
+  proved require every move in moves { move.plan.fits(code.blocks) }
+  claim (old splits.blocks).is_prefix_of(splits.blocks)
+  claim rewriting.is_rewritten_block(code, moves, at, result, splits.blocks)
+
   block = code.blocks[at]
   var assignments = rewrite_assignments(moves, at, block.assignments)
   exit: Exit = match block.exit {
@@ -99,13 +145,27 @@ fn rewrite_block(code: Program, moves: [Move], at: Int, edit splits: Splits) -> 
 }
 
 fn rewrite(code: Program, moves: [Move]) -> Program {
+  proved require every move in moves { move.plan.fits(code.blocks) }
+  claim rewriting.is_rewrite(code, moves, result.blocks)
+
   var blocks = List<Block>()
   var splits = Splits { blocks: [], labels: Set.of(code.blocks.map(block => block.label)) }
-  for at in 0..code.blocks.size { blocks.push(rewrite_block(code, moves, at, edit splits)) }
+  for at in 0..code.blocks.size {
+    invariant blocks.size == at
+    invariant every done, block in blocks {
+      rewriting.is_rewritten_block(code, moves, done, block, splits.blocks)
+    }
+
+    blocks.push(rewrite_block(code, moves, at, edit splits))
+  }
+
   Program { blocks: blocks + splits.blocks }
 }
 
 pub fn optimize(code: Program, loops: Loops) -> Optimized {
+  claim rewriting.are_sound(code, result.moves)
+  claim rewriting.is_rewrite(code, result.moves, result.program.blocks)
+
   moves = plan_moves(code, loops)
   Optimized { program: rewrite(code, moves), moves }
 }

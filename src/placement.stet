@@ -63,10 +63,13 @@ spec fn Plan.sinks_safely(self, blocks: [Block]) -> Bool {
     }
 }
 
+pub spec fn Plan.covers(self, at: Int) -> Bool {
+  0 <= at < @facts.size and at < @is_later.size and at < @is_kept.size
+}
+
 // Whether this block reuses the temporary's value, or hands it on.
 pub spec fn Plan.inherits(self, at: Int) -> Bool {
-  0 <= at < min(@facts.size, min(@is_later.size, @is_kept.size))
-    and (@reuses(at) or (@facts[at].first is :nothing and @is_kept[at]))
+  @covers(at) and (@reuses(at) or (@facts[at].first is :nothing and @is_kept[at]))
 }
 
 // A calculation sinks into a block if it's due on every edge that leads there.

@@ -139,11 +139,44 @@ pub fn Program.predecessors(self) -> List<List<Int>> {
   sources
 }
 
+pub spec fn Assignment.mentions(self, name: Text) -> Bool { @target == name or @value.reads(name) }
+
+pub spec fn Exit.mentions(self, name: Text) -> Bool {
+  match self {
+    :jump(_) => false
+    :branch(condition, _, _) => condition.is_variable(name)
+    :finish(results) => any operand in results { operand.is_variable(name) }
+  }
+}
+
+pub spec fn Block.mentions(self, name: Text) -> Bool {
+  @exit.mentions(name) or any assignment in @assignments { assignment.mentions(name) }
+}
+
+pub spec fn Program.mentions(self, name: Text) -> Bool {
+  any block in @blocks { block.mentions(name) }
+}
+
+pub spec fn Program.mentions_operands(self, expression: Expression) -> Bool {
+  (if expression.left is :variable(name) { @mentions(name) } else { true })
+    and (if expression.right is :variable(name) { @mentions(name) } else { true })
+}
+
 // Returns each expression once, in the order that they first appear.
 pub fn Program.expressions(self) -> List<Expression> {
+  claim every i, one in result {
+    every j, other in result { i == j or one != other }
+  }
+
+  claim every expression in result { @mentions_operands(expression) }
+
   var found = Set<Expression>()
   for block in @blocks {
+    invariant every expression in found { @mentions_operands(expression) }
+
     for assignment in block.assignments {
+      invariant every expression in found { @mentions_operands(expression) }
+
       if assignment.value is :expression(expression) { found.add(expression) }
     }
   }
@@ -153,20 +186,56 @@ pub fn Program.expressions(self) -> List<Expression> {
 
 // Returns every variable that the program assigns or reads.
 pub fn Program.variables(self) -> Set<Text> {
+  claim every name: Text {
+    if @mentions(name) { result.has(name) }
+  }
+
   var names = Set<Text>()
-  for block in @blocks {
-    for assignment in block.assignments {
-      add_variables(edit names, assignment.value.operands())
-      names.add(assignment.target)
+  for at, block in @blocks {
+    invariant every name: Text {
+      every earlier in @blocks[..at] {
+        if earlier.mentions(name) { names.has(name) }
+      }
     }
 
-    add_variables(edit names, block.exit.operands())
+    block.add_variables_to(edit names)
   }
 
   names
 }
 
+fn Block.add_variables_to(self, edit names: Set<Text>) {
+  claim every name: Text {
+    if (old names).has(name) or @mentions(name) { names.has(name) }
+  }
+
+  for at, assignment in @assignments {
+    invariant every name: Text {
+      if (old names).has(name) { names.has(name) }
+    }
+
+    invariant every name: Text {
+      every earlier in @assignments[..at] {
+        if earlier.mentions(name) { names.has(name) }
+      }
+    }
+
+    add_variables(edit names, assignment.value.operands())
+    names.add(assignment.target)
+  }
+
+  add_variables(edit names, @exit.operands())
+}
+
 fn add_variables(edit names: Set<Text>, operands: [Operand]) {
+  claim every name: Text {
+    if (old names).has(name) { names.has(name) }
+  }
+
+  claim every operand in operands {
+    if operand is :variable(name) { names.has(name) }
+  }
+
   for operand in operands {
     if operand is :variable(name) { names.add(name) }
   }
@@ -174,6 +243,8 @@ fn add_variables(edit names: Set<Text>, operands: [Operand]) {
 
 // Returns `wanted`, or if that's taken, the first of `wanted_2`, `wanted_3` and so on that's free.
 pub fn unused_name(wanted: Str, taken: Set<Text>) -> Text {
+  claim not taken.has(result)
+
   var name: Text = wanted, number = 1
   while taken.has(name) {
     number += 1
