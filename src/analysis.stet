@@ -237,3 +237,17 @@ proof fn path_goes_on(blocks: [Block], expression: Expression, path: [Int]) {
 
   prove every step in 0..path.size - 1 { blocks[path[step]].exit.leads_to(path[step + 1]) }
 }
+
+pub proof fn untouched_both_ways(assignments: [Assignment], expression: Expression) {
+  spec is_untouched = every assignment in assignments {
+    not assignment.evaluates(expression) and not assignment.kills(expression)
+  }
+
+  claim (first_of(assignments, expression) == :nothing) == is_untouched
+  claim (last_of(assignments, expression) == :nothing) == is_untouched
+
+  if assignments.size > 0 {
+    untouched_both_ways(assignments[1..], expression)
+    untouched_both_ways(assignments[..assignments.size - 1], expression)
+  }
+}

@@ -7,8 +7,9 @@ import ./program { Expression, Program }
 import ./samples { MaxSteps }
 import ./simulation
 
-// A run that completed before still completes, and returns the same results. It's given twice the
-// steps, since each edge that it takes may have been split.
+// A run that completed before still completes, returns the same results, and evaluates no
+// expression more often. It's given twice the steps, since each edge that it takes may have been
+// split.
 pub proof fn runs_are_preserved(
   code: Program,
   loops: Loops,
@@ -20,7 +21,7 @@ pub proof fn runs_are_preserved(
       and machine.run(code, inputs, steps) returns before
       and machine.run(optimized.program, inputs, 2 * steps) returns after
       and before.ending is :returned(_) {
-    after.ending == before.ending
+    after.ending == before.ending and after.count(expression) <= before.count(expression)
   }
 
   values = SpecMap.of(inputs)

@@ -1,6 +1,7 @@
 // The proof that the new program keeps in step with the old. At each point of a run, the two agree
 // on the old variables, and each temporary that will be reused holds its expression's value.
 import ./analysis { first_of, last_of }
+import ./counting
 import ./meaning {
   after_all, after_one, count_from, count_in, expression_value, next_block, results_from,
   runs_in_turn, values_of,
@@ -213,20 +214,6 @@ proof fn insertions_set_temporaries(
   }
 }
 
-proof fn untouched_both_ways(assignments: [Assignment], expression: Expression) {
-  spec is_untouched = every assignment in assignments {
-    not assignment.evaluates(expression) and not assignment.kills(expression)
-  }
-
-  claim (first_of(assignments, expression) == :nothing) == is_untouched
-  claim (last_of(assignments, expression) == :nothing) == is_untouched
-
-  if assignments.size > 0 {
-    untouched_both_ways(assignments[1..], expression)
-    untouched_both_ways(assignments[..assignments.size - 1], expression)
-  }
-}
-
 // The heart of lazy code motion: a value that a block reuses was either inserted on the edge that
 // leads there, or known and kept before it.
 proof fn edge_supplies_value(code: Program, move: Move, from: Int, to: Int) {
@@ -241,7 +228,7 @@ proof fn edge_supplies_value(code: Program, move: Move, from: Int, to: Int) {
     is_known(move, from, code.blocks[from].assignments) and is_wanted(move, from, [])
   }
 
-  untouched_both_ways(code.blocks[from].assignments, move.plan.expression)
+  analysis.untouched_both_ways(code.blocks[from].assignments, move.plan.expression)
 }
 
 proof fn edge_keeps_step(
@@ -365,6 +352,9 @@ pub proof fn runs_alike(
   decreases steps
   claim results_from(new_blocks, at, new_values, new_steps)
     == results_from(code.blocks, at, values, steps)
+  claim count_from(new_blocks, at, new_values, new_steps, expression)
+      + counting.owed(moves, at, expression)
+    <= count_from(code.blocks, at, values, steps, expression)
 
   block = code.blocks[at]
   block_keeps_step(code, moves, at, block.assignments.size, values, new_values)
@@ -383,8 +373,10 @@ pub proof fn runs_alike(
         new_blocks[at],
         new_blocks[code.blocks.size..],
       )
+      counting.last_block_settles(code, moves, at, expression)
       same_results(code, results, end, new_end)
     } else if next_block(block.exit, end) is some(to) {
+      counting.step_balances(code, moves, at, to, expression)
       edge_keeps_step(code, moves, at, to, end, new_end, steps - 1)
       if after_all(inserted(moves, at, to), new_end) is some(next) {
         crosses_edge(
