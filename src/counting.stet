@@ -65,7 +65,7 @@ proof fn block_repays(
   }
 }
 
-proof fn edge_borrows_once(moves: [Move], from: Int, to: Int, expression: Expression) {
+pub proof fn edge_borrows_once(moves: [Move], from: Int, to: Int, expression: Expression) {
   require are_distinct(moves)
 
   spec borrows = any move in moves {

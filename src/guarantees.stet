@@ -1,9 +1,11 @@
 // What the optimizer is proved to do, for every program and all inputs.
-import ./analysis { Loops }
+import ./analysis { Loops, does_without, last_of }
+import ./counting
 import ./machine
 import ./meaning
-import ./optimizer { optimize }
+import ./optimizer { Move, optimize }
 import ./program { Expression, Program }
+import ./rewriting { inserted, is_inserted, is_known }
 import ./samples { MaxSteps }
 import ./simulation
 
@@ -39,4 +41,67 @@ pub proof fn runs_are_preserved(
       expression,
     )
   }
+}
+
+// A calculation is never placed ahead of a path that didn't need it. An endless path counts, unless
+// `loops` says that there are none. The new program has no insertions but these (`is_rewrite`).
+pub proof fn nothing_needless_is_inserted(
+  code: Program,
+  loops: Loops,
+  expression: Expression,
+  from: Int,
+  path: [Int],
+) {
+  require does_without(code.blocks, expression, path, loops)
+  require 0 <= from < code.blocks.size and code.blocks[from].exit.leads_to(path[0])
+  claim if optimize(code, loops) returns optimized {
+    meaning.count_in(inserted(optimized.moves, from, path[0]), expression) == 0
+  }
+
+  if optimize(code, loops) returns optimized {
+    counting.edge_borrows_once(optimized.moves, from, path[0], expression)
+  }
+}
+
+// After its first block assigns to an operand, nothing on this path calculates the expression anew.
+spec fn is_stale_along(code: Program, move: Move, path: [Int]) -> Bool {
+  path.size >= 2
+    and (every at in path { 0 <= at < code.blocks.size })
+    and last_of(code.blocks[path[0]].assignments, move.plan.expression) == :kill
+    and (every step in 1..path.size - 1 {
+      last_of(code.blocks[path[step]].assignments, move.plan.expression) != :evaluation
+    })
+    and every step in 1..path.size {
+      code.blocks[path[step - 1]].exit.leads_to(path[step])
+        and not is_inserted(move, path[step - 1], path[step])
+    }
+}
+
+// Assigning to an operand ends the reuse of an earlier value, however many blocks later that would
+// be. An evaluation is only replaced where `is_known` is true, which it also isn't after a kill in
+// the same block.
+pub proof fn a_kill_ends_reuse(code: Program, loops: Loops, path: [Int]) {
+  claim if optimize(code, loops) returns optimized {
+    every move in optimized.moves {
+      if is_stale_along(code, move, path) { not is_known(move, path[path.size - 1], []) }
+    }
+  }
+
+  if optimize(code, loops) returns optimized {
+    prove every move in optimized.moves {
+      if is_stale_along(code, move, path) { not is_known(move, path[path.size - 1], []) }
+    } by {
+      stays_unknown(code, move, path, path.size - 1)
+    }
+  }
+}
+
+proof fn stays_unknown(code: Program, move: Move, path: [Int], step: Int) {
+  require move.plan.fits(code.blocks), is_stale_along(code, move, path), 1 <= step < path.size
+  decreases step
+  claim not is_known(move, path[step], [])
+
+  if step > 1 { stays_unknown(code, move, path, step - 1) }
+  prove code.blocks[path[step - 1]].exit.leads_to(path[step])
+  analysis.untouched_both_ways(code.blocks[path[step - 1]].assignments, move.plan.expression)
 }

@@ -12,6 +12,7 @@ pub data Optimized { program: Program, moves: List<Move> }
 
 fn plan_moves(code: Program, loops: Loops) -> List<Move> {
   claim rewriting.are_sound(code, result)
+  claim every move in result { move.plan.is_never_wasted(code.blocks, loops) }
 
   expressions = code.expressions()
   var taken = code.variables(), moves = List<Move>()
@@ -26,6 +27,7 @@ fn plan_moves(code: Program, loops: Loops) -> List<Move> {
     }
 
     invariant every move in moves { move.plan.fits(code.blocks) and rewriting.is_new(code, move) }
+    invariant every move in moves { move.plan.is_never_wasted(code.blocks, loops) }
 
     temporary = program.unused_name("t{moves.size + 1}", taken)
     taken.add(temporary)
@@ -165,6 +167,7 @@ fn rewrite(code: Program, moves: [Move]) -> Program {
 pub fn optimize(code: Program, loops: Loops) -> Optimized {
   claim rewriting.are_sound(code, result.moves)
   claim rewriting.is_rewrite(code, result.moves, result.program.blocks)
+  claim every move in result.moves { move.plan.is_never_wasted(code.blocks, loops) }
 
   moves = plan_moves(code, loops)
   Optimized { program: rewrite(code, moves), moves }

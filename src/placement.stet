@@ -63,6 +63,17 @@ spec fn Plan.sinks_safely(self, blocks: [Block]) -> Bool {
     }
 }
 
+// No calculation is inserted ahead of a path that does without it.
+pub spec fn Plan.is_never_wasted(self, blocks: [Block], loops: Loops) -> Bool {
+  every from, block in blocks {
+    every path: List<Int> {
+      if analysis.does_without(blocks, @expression, path, loops) and block.exit.leads_to(path[0]) {
+        @covers(from) and @covers(path[0]) and not @inserts(from, path[0])
+      }
+    }
+  }
+}
+
 pub spec fn Plan.covers(self, at: Int) -> Bool {
   0 <= at < @facts.size and at < @is_later.size and at < @is_kept.size
 }
@@ -99,16 +110,7 @@ fn kept_equation(plan: Plan, at: Int, successors: [Int]) -> Equation {
 
 pub fn plan(code: Program, expression: Expression, loops: Loops) -> Plan {
   claim result.expression == expression and result.fits(code.blocks)
-
-  // No calculation is inserted ahead of a path that does without it.
-  claim every from, block in code.blocks {
-    every path: List<Int> {
-      if analysis.does_without(code.blocks, expression, path, loops)
-          and block.exit.leads_to(path[0]) {
-        not result.inserts(from, path[0])
-      }
-    }
-  }
+  claim result.is_never_wasted(code.blocks, loops)
 
   count = code.blocks.size
   facts = analysis.analyze(code, expression, loops)
