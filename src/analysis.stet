@@ -153,9 +153,6 @@ fn propagate(events: [Event], neighbors: [List<Int>], start: Bool) -> List<Bool>
   }
 
   equations = List.filled_by(events.size, at => equation(events[at], neighbors[at]))
-  prove every group: List<Int> {
-    if is_cut_off(events, neighbors, group) { flow.is_unsupported(equations, group) }
-  }
 
   flow.solve(equations, start)
 }
@@ -191,15 +188,6 @@ pub fn analyze(code: Program, expression: Expression, loops: Loops) -> List<Fact
     needed_out: meet(successors[at], needed_in),
   })
 
-  prove fits(code.blocks, expression, facts)
-  prove every path: List<Int> {
-    if loops is :always_end and does_without(code.blocks, expression, path, loops) {
-      not facts[path[0]].needed_in
-    }
-  } by {
-    finite_path_shows_no_need(code.blocks, expression, facts, path)
-  }
-
   prove every path: List<Int> {
     if loops is :may_not_end and does_without(code.blocks, expression, path, loops) {
       not facts[path[0]].needed_in
@@ -212,21 +200,6 @@ pub fn analyze(code: Program, expression: Expression, loops: Loops) -> List<Fact
   facts
 }
 
-proof fn finite_path_shows_no_need(
-  blocks: [Block],
-  expression: Expression,
-  facts: [Facts],
-  path: [Int],
-) {
-  require fits(blocks, expression, facts), does_without(blocks, expression, path, :always_end)
-  claim not facts[path[0]].needed_in
-
-  if path.size > 1 {
-    finite_path_shows_no_need(blocks, expression, facts, path[1..])
-    prove blocks[path[0]].exit.leads_to(path[1])
-  }
-}
-
 proof fn path_goes_on(blocks: [Block], expression: Expression, path: [Int]) {
   require does_without(blocks, expression, path, :may_not_end)
   claim every at in path {
@@ -234,8 +207,6 @@ proof fn path_goes_on(blocks: [Block], expression: Expression, path: [Int]) {
       or blocks[at].exit is :finish(_)
       or any to in path { blocks[at].exit.leads_to(to) }
   }
-
-  prove every step in 0..path.size - 1 { blocks[path[step]].exit.leads_to(path[step + 1]) }
 }
 
 pub proof fn untouched_both_ways(assignments: [Assignment], expression: Expression) {

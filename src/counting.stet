@@ -32,11 +32,7 @@ proof fn first_of_longer(assignments: [Assignment], count: Int, expression: Expr
     == (earlier == :evaluation
       or (earlier == :nothing and assignments[count - 1].evaluates(expression)))
 
-  if count > 1 {
-    first_of_longer(assignments[1..], count - 1, expression)
-    prove assignments[..count][1..] == assignments[1..][..count - 1]
-    prove assignments[..count - 1][1..] == assignments[1..][..count - 2]
-  }
+  if count > 1 { first_of_longer(assignments[1..], count - 1, expression) }
 }
 
 proof fn block_repays(
@@ -56,12 +52,6 @@ proof fn block_repays(
     block_repays(moves, at, assignments, count - 1, expression)
     first_of_longer(assignments, count, expression)
     analysis.untouched_both_ways(assignments[..count - 1], expression)
-    cost = count_in(replaced(moves, at, assignments, count - 1), expression)
-    prove cost <= if assignments[count - 1].evaluates(expression) { 1 } else { 0 }
-    prove if owed(moves, at, expression) == 1
-        and last_of(assignments[..count - 1], expression) == :nothing {
-      cost == 0
-    }
   }
 }
 

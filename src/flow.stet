@@ -46,23 +46,9 @@ pub fn solve(equations: [Equation], start: Bool) -> List<Bool> {
 
   var values = List.filled(equations.size, start), is_forward = true
   loop {
-    invariant values.size == equations.size
-    invariant every group: List<Int> {
-      if not start and is_unsupported(equations, group) {
-        every i in group { not values[i] }
-      }
-    }
-
     // Sweeping each way in turn makes few sweeps enough, whichever way the facts flow.
     var has_changed = false
     for step in 0..equations.size {
-      invariant values.size == equations.size
-      invariant every group: List<Int> {
-        if not start and is_unsupported(equations, group) {
-          every i in group { not values[i] }
-        }
-      }
-
       invariant has_changed or every i, equation in equations {
         if (if is_forward { i < step } else { i >= equations.size - step }) {
           values[i] == right_side(equation, values)

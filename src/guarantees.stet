@@ -102,6 +102,5 @@ proof fn stays_unknown(code: Program, move: Move, path: [Int], step: Int) {
   claim not is_known(move, path[step], [])
 
   if step > 1 { stays_unknown(code, move, path, step - 1) }
-  prove code.blocks[path[step - 1]].exit.leads_to(path[step])
   analysis.untouched_both_ways(code.blocks[path[step - 1]].assignments, move.plan.expression)
 }

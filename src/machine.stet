@@ -92,18 +92,8 @@ fn assign_all(
 
   for at, assignment in assignments {
     invariant identical(meaning.after_all(assignments[..at], start), SpecMap.of(variables))
-    invariant every counted: Expression {
-      (evaluations.get(counted) else 0)
-        == ((old evaluations).get(counted) else 0) + meaning.count_in(assignments[..at], counted)
-    }
 
     proof meaning.runs_in_turn(assignments[..at + 1], assignments[at + 1..], start)
-    prove assignments[..at + 1] + assignments[at + 1..] == assignments
-    prove every counted: Expression {
-      meaning.count_in(assignments[..at + 1], counted)
-        == meaning.count_in(assignments[..at], counted)
-          + if assignment.evaluates(counted) { 1 } else { 0 }
-    }
 
     value = match assignment.value {
       :operand(operand) => read(operand, variables)

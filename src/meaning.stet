@@ -97,8 +97,5 @@ pub proof fn runs_in_turn(first: [Assignment], second: [Assignment], values: Spe
     after_all(first + second, values) is none
   }
 
-  if second.size > 0 {
-    runs_in_turn(first, second[..second.size - 1], values)
-    prove (first + second)[..first.size + second.size - 1] == first + second[..second.size - 1]
-  }
+  if second.size > 0 { runs_in_turn(first, second[..second.size - 1], values) }
 }

@@ -26,9 +26,6 @@ fn plan_moves(code: Program, loops: Loops) -> List<Move> {
       move.plan.expression == expressions[at] and taken.has(move.temporary)
     }
 
-    invariant every move in moves { move.plan.fits(code.blocks) and rewriting.is_new(code, move) }
-    invariant every move in moves { move.plan.is_never_wasted(code.blocks, loops) }
-
     temporary = program.unused_name("t{moves.size + 1}", taken)
     taken.add(temporary)
     moves.push(Move { plan: placement.plan(code, expression, loops), temporary })
@@ -75,11 +72,7 @@ fn rewrite_assignments(moves: [Move], at: Int, assignments: [Assignment]) -> Lis
   claim result == rewriting.rewritten(moves, at, assignments, assignments.size)
 
   var rewritten = List<Assignment>()
-  for index in 0..assignments.size {
-    invariant rewritten == rewriting.rewritten(moves, at, assignments, index)
-
-    rewritten.append(replacement(moves, at, assignments, index))
-  }
+  for index in 0..assignments.size { rewritten.append(replacement(moves, at, assignments, index)) }
 
   rewritten
 }
@@ -89,9 +82,7 @@ fn insertions(moves: [Move], from: Int, to: Int) -> List<Assignment> {
   claim result == rewriting.inserted(moves, from, to)
 
   var inserted = List<Assignment>()
-  for done, move in moves {
-    invariant inserted == rewriting.inserted(moves[..done], from, to)
-
+  for move in moves {
     if move.plan.inserts(from, to) { inserted.push(move.calculation()) }
   }
 

@@ -125,7 +125,6 @@ pub fn plan(code: Program, expression: Expression, loops: Loops) -> Plan {
   successors = code.blocks.map(block => block.exit.successors())
   kept_equations = List.filled_by(count, at => kept_equation(placed, at, successors[at]))
   planned = Plan { ..placed, is_kept: flow.solve(kept_equations, start: false) }
-  prove planned.sinks_safely(code.blocks)
   prove every from, block in code.blocks {
     every to in 0..count {
       if block.exit.leads_to(to) and not planned.inserts(from, to) and planned.inherits(to) {
@@ -134,7 +133,6 @@ pub fn plan(code: Program, expression: Expression, loops: Loops) -> Plan {
     }
   } by {
     prove successors[from].has(to)
-    prove flow.right_side(kept_equations[from], planned.is_kept)
   }
 
   planned

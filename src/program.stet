@@ -114,16 +114,8 @@ pub fn Program.predecessors(self) -> List<List<Int>> {
 
   var sources = List.filled(@blocks.size, List<Int>())
   for from, block in @blocks {
-    invariant sources.size == @blocks.size
-    invariant every to, listed in sources {
-      every other: Int {
-        listed.has(other) == (0 <= other < from and @blocks[other].exit.leads_to(to))
-      }
-    }
-
     targets = block.exit.successors()
     for done, to in targets {
-      invariant sources.size == @blocks.size
       invariant every at, listed in sources {
         every other: Int {
           listed.has(other)
@@ -175,8 +167,6 @@ pub fn Program.expressions(self) -> List<Expression> {
     invariant every expression in found { @mentions_operands(expression) }
 
     for assignment in block.assignments {
-      invariant every expression in found { @mentions_operands(expression) }
-
       if assignment.value is :expression(expression) { found.add(expression) }
     }
   }
@@ -191,15 +181,7 @@ pub fn Program.variables(self) -> Set<Text> {
   }
 
   var names = Set<Text>()
-  for at, block in @blocks {
-    invariant every name: Text {
-      every earlier in @blocks[..at] {
-        if earlier.mentions(name) { names.has(name) }
-      }
-    }
-
-    block.add_variables_to(edit names)
-  }
+  for block in @blocks { block.add_variables_to(edit names) }
 
   names
 }

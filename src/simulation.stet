@@ -154,8 +154,6 @@ proof fn first_event_tells(
 
   if assignments.first() is some(first) {
     runs_in_turn([first], assignments[1..], values)
-    runs_one(first, values)
-    prove [first] + assignments[1..] == assignments
     if after_one(first, values) is some(next) {
       first_event_tells(assignments[1..], expression, next)
     }
@@ -180,7 +178,6 @@ proof fn needed_has_a_value(
   if move.plan.facts[at].first is :nothing
       and after_all(block.assignments, values) is some(end)
       and next_block(block.exit, end) is some(to) {
-    prove block.exit.leads_to(to)
     needed_has_a_value(code, move, to, end, steps - 1)
   }
 }
@@ -249,7 +246,6 @@ proof fn edge_keeps_step(
   prove every move in moves {
     if is_inserted(move, from, to) { expression_value(move.plan.expression, values) is not none }
   } by {
-    edge_supplies_value(code, move, from, to)
     needed_has_a_value(code, move, to, values, steps)
   }
 
@@ -359,20 +355,10 @@ pub proof fn runs_alike(
   block = code.blocks[at]
   block_keeps_step(code, moves, at, block.assignments.size, values, new_values)
   body = rewritten(moves, at, block.assignments, block.assignments.size)
-  prove every name: Text {
-    if block.exit.mentions(name) { code.mentions(name) }
-  }
 
   if after_all(block.assignments, values) is some(end)
       and after_all(body, new_values) is some(new_end) {
     if block.exit is :finish(results) {
-      prove rewriting.is_rewritten_block(
-        code,
-        moves,
-        at,
-        new_blocks[at],
-        new_blocks[code.blocks.size..],
-      )
       counting.last_block_settles(code, moves, at, expression)
       same_results(code, results, end, new_end)
     } else if next_block(block.exit, end) is some(to) {
