@@ -1,0 +1,33 @@
+#!/bin/sh
+# Runs the built program, $PROGRAM, on programs far larger than a student would write.
+set -eu
+
+# Writes a chain of $1 diamonds, which share $2 expressions. Each repeats one on one of its roads.
+diamonds() {
+  awk -v count="$1" -v kinds="$2" 'BEGIN {
+    for (i = 0; i < count; i++) {
+      printf "top%d:\nif c goto left%d else join%d\n", i, i, i
+      printf "left%d:\nx = a + %d\ngoto join%d\n", i, i % kinds, i
+      printf "join%d:\ny = a + %d\na = y\ngoto top%d\n", i, i % kinds, i + 1
+    }
+    printf "top%d:\nreturn a\n", count
+  }'
+}
+
+# 30,001 blocks and 5 expressions.
+diamonds 10000 5 > long
+"$PROGRAM" long --run "a=0 c=1" --run "a=0 c=0" > out
+test "$(grep -c '# splits an edge' out)" = 10000
+test "$(grep -Ec '^(before|after) +returns 20000$' out)" = 4
+grep -Eq '^total +20000 +10000 +10000$' out
+grep -Eq '^total +10000 +10000 +0$' out
+
+# The new program reads back, and has nothing left to move.
+"$PROGRAM" long --program-only | "$PROGRAM" - > out
+test "$(grep -c '^It stays where it is' out)" = 5
+
+# 901 blocks and 300 expressions, with runs that the command picks.
+diamonds 300 300 > wide
+"$PROGRAM" wide > out
+test "$(grep -c "^It's inserted on" out)" = 300
+grep -Eq '^total +600 +300 +300$' out
