@@ -22,3 +22,16 @@
 ## Other rules
 
 - Two expressions are the same only if they're written the same: `a + b` isn't `b + a`.
+- A block that no path reaches is left out of the tables and the new program, with a note on
+  standard error.
+- If a jump leads back to the first block, an empty block called `start` is put before it.
+- The nth expression's temporary is `tn`, and the block that splits an edge is `FROM_to_TO`. A name
+  that's taken gets `_2`, `_3` and so on.
+- An edge is only split if a calculation goes on it and it leaves a branch.
+- A run that stopped at a fault may stop sooner in the new program, and at another fault. Counts
+  aren't shown for a run that didn't complete.
+- The new program gets twice `--max-steps`, since a split edge is a step, unless the old one ran out.
+- With no `--run`, up to six completed runs are picked, always the same ones. Each after the first
+  takes a new edge or saves work on a new expression. If none completes, one that doesn't is shown.
+- `--run` refuses a variable that the program doesn't have. It may leave out an input, which stops
+  the run only if it's read.

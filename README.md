@@ -1,4 +1,82 @@
 # once
 
-An optimizer that removes repeated calculations from a small program by lazy code motion.
-So far it reads a program, such as examples/diamond.txt, and prints it back.
+A command that shows how **lazy code motion** removes partial redundancy. Give it a small program.
+For each expression, it works out where the value is available and where it's sure to be needed,
+calculates it on the roads that lack it, as late as it can, and reuses it from a temporary. It
+prints the analysis tables, the new program, and operation counts from sample runs.
+
+    stet build                                     # writes tmp/main
+    tmp/main examples/diamond.txt                  # the whole report, with runs that it picks
+    tmp/main examples/loop.txt --run "a=2 b=3 n=10"
+    tmp/main examples/killed.txt --program-only
+
+In examples/diamond.txt, `a + b` is known on one road into `join` and missing on the other:
+
+    entry:                           entry:
+      if c goto left else join         if c goto left else entry_to_join
+                                     entry_to_join:            # splits an edge
+                                       t1 = a + b              # inserted
+                                       goto join
+    left:                            left:
+      x = a + b                        t1 = a + b              # saved for reuse
+                                       x = t1
+      goto join                        goto join
+    join:                            join:
+      y = a + b                        y = t1                  # was a + b
+      return y                         return y
+
+| Option | What it does |
+|-|-|
+| `--run "a=1 b=2"` | Runs both programs on these inputs. It can be repeated. |
+| `--max-steps N` | Gives up on a run after N blocks (100,000 by default). |
+| `--program-only` | Prints just the new program, which can be read back in. `-` reads standard input. |
+| `--assume-loops-end` | Gives a textbook's answer, which may move a calculation above a loop that never ends. Try it on examples/endless.txt. |
+
+It exits with 1 for a mistake in the program, 2 for a bad option or a file that can't be read, and 3
+if it can't write its output.
+
+## Writing a program
+
+A program is a list of blocks, and starts at the first. A block is a label, some assignments and one
+ending, each on its own line. `#` starts a comment.
+
+| Line | Meaning |
+|-|-|
+| `name:` | Starts a block. |
+| `x = a` or `x = a + b` | An operand is a variable or a whole number. The operators are `+ - * / % == != < <= > >=`, and a comparison gives 1 or 0. |
+| `goto name` | Ends a block with a jump. |
+| `if c goto one else other` | Ends it with a branch, which goes to `one` unless the operand `c` is 0. |
+| `return x, y` | Ends the run, with any number of operands as its results. |
+
+A variable that's read before it's assigned is an input. Numbers have 64 bits, and `/` rounds toward
+0. A run stops without completing if it overflows, divides by zero or reads a variable with no value.
+
+## What's proved
+
+For every program and all inputs (src/guarantees.stet), whenever the optimizer gives an answer:
+
+- A run that completed before still completes, and returns the same results.
+- That run evaluates no expression more often than it did before.
+- A calculation is never inserted ahead of a path that returns, assigns to an operand or loops for
+  ever without needing it. With `--assume-loops-end`, paths that loop for ever are left out.
+- After an assignment to an operand, the value isn't reused until it has been calculated again.
+
+The first two are about the interpreter that makes the sample runs, so they cover the counts that it
+takes. An optimizer that changed nothing would meet all four.
+
+## What's only tested
+
+- That it removes every repeat that it safely can, and places calculations as late as it can. Small
+  random programs are compared with every safe placement.
+- That the "available" and "needed" columns miss nothing. They're compared with a search of the paths.
+- That the optimizer always gives an answer, and what each operator calculates.
+- Reading and printing programs, the tables' text, the options, and the choice of sample runs.
+
+The report has a row for each block and expression. 3,000 blocks with 1,000 expressions take a few
+seconds, and print 200 MB.
+
+## The code
+
+src/parser.stet reads a program. analysis, placement and optimizer are the three stages, and flow
+solves their equations. machine runs a program, and listing, tables, samples and sampler make the
+report. meaning, rewriting, simulation and counting are only there for the proofs.

@@ -155,6 +155,7 @@ fn Section.block(take self, positions: Map<Text, Int>) -> Block {
 // Leaves out the blocks that no path reaches, which would only mislead the analysis, and adds an
 // empty block at the front if a jump leads back to the first.
 fn tidy(blocks: [Block], labels: Set<Text>) -> Parsed {
+  // allow(slow-guard): it checks each edge once, for the whole program.
   is_reached = graph.Graph.of_lists(blocks.map(block => block.exit.successors())).reached([0])
   var kept = List<Block>(), unreachable = List<Text>(), new_positions = List<Int>()
   needs_start = any at, block in blocks { is_reached[at] and block.exit.successors().has(0) }
