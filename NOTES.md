@@ -28,6 +28,7 @@
 - The nth expression's temporary is `tn`, and the block that splits an edge is `FROM_to_TO`. A name
   that's taken gets `_2`, `_3` and so on.
 - An edge is only split if a calculation goes on it and it leaves a branch.
+- The report mentions `--assume-loops-end` under just those expressions that the option would move.
 - A run that stopped at a fault may stop sooner in the new program, and at another fault. Counts
   aren't shown for a run that didn't complete.
 - The new program gets twice `--max-steps`, since a split edge is a step, unless the old one ran out.

@@ -39,6 +39,41 @@ pub fn random_program(edit rng: random.Rng, max_blocks: Int) -> Program {
   parser.parse(source).program
 }
 
+// Has one expression, many empty blocks and jumps in any direction. So it often has what the
+// programs above seldom do: a loop that leaves the value alone, or one with no way out.
+pub fn tangled_program(edit rng: random.Rng, max_blocks: Int) -> Program {
+  count = rng.between(2, max_blocks)
+  var source = ""
+  for at in 0..count {
+    source.add("b{at}:\n")
+    for _ in 0..2 {
+      if rng.chance(0.2) { source.add("x = a + b\n") }
+      if rng.chance(0.05) { source.add("a = a + b\n") }
+      if rng.chance(0.05) { source.add("b = 2\n") }
+    }
+
+    (one, other) = (rng.between(min(at + 1, count - 1), count - 1), rng.below(count))
+    source.add(match rng.below(10) {
+      0..=7 if at == count - 1 => "return a, b, x\n"
+      0..=1 => "goto b{other}\n"
+      else => "if {conditions[rng.below(conditions.size)]} goto b{one} else b{other}\n"
+    })
+  }
+
+  parser.parse(source).program
+}
+
+// Returns `count` programs of each kind.
+pub fn programs(seed: u64, count: Int, max_blocks: Int) -> List<Program> {
+  var rng = random.new(seed), made = List<Program>()
+  for _ in 0..count {
+    made.push(random_program(edit rng, max_blocks))
+    made.push(tangled_program(edit rng, max_blocks))
+  }
+
+  made
+}
+
 pub fn random_inputs(edit rng: random.Rng) -> Map<Text, Int> {
   var inputs = Map<Text, Int>()
   for name in ["a", "b", "x", "y", "t1", "i", "p", "q"] {

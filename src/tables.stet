@@ -118,11 +118,20 @@ fn decision(code: Program, plan: Plan, temporary: Str) -> Text {
   if text.is_empty() { "It stays where it is.\n" } else { text }
 }
 
-// Explains a difference from the tables in a textbook, if it changes the new program.
+// Explains a difference from the tables in a textbook, if it changes the new program. It does if
+// other evaluations are replaced, or other edges calculate the value. What's kept follows from
+// those.
 fn hint_about_loops(code: Program, plan: Plan) -> Text {
   textbook = placement.plan(code, plan.expression, :always_end)
-  if every at in 0..code.blocks.size { textbook.reuses(at) == plan.reuses(at) } { return "" }
-  "A loop that may never end holds it back. With --assume-loops-end, it's reused more.\n"
+  change = if any at in 0..code.blocks.size { textbook.reuses(at) != plan.reuses(at) } {
+    "it's reused more"
+  } else if code.edges().any(((from, to)) => textbook.inserts(from, to) != plan.inserts(from, to)) {
+    "it's placed differently"
+  } else {
+    return ""
+  }
+
+  "A loop that may never end holds it back. With --assume-loops-end, {change}.\n"
 }
 
 pub fn render(code: Program, optimized: Optimized, loops: Loops) -> Text {

@@ -1,4 +1,7 @@
+import ./generated
 import ./parser
+import ./paths
+import ./program { Expression }
 
 const killed: [u8] = embed "../examples/killed.txt"
 const endless: [u8] = embed "../examples/endless.txt"
@@ -43,6 +46,59 @@ test "the hint about loops is only given where it would change something" {
   expect rendered(endless).contains("--assume-loops-end")
   expect not rendered(endless, :always_end).contains("--assume-loops-end")
   expect not rendered(killed).contains("--assume-loops-end")
+}
+
+test "the hint is given if the same blocks reuse the value, but it's inserted elsewhere" {
+  source = "entry:\nif c goto left else spin\nleft:\nx = a + b\nif d goto spin else done\n"
+    + "spin:\nn = n - 1\nif n goto spin else done\ndone:\ny = a + b\nreturn y"
+  expect rendered(source).contains("""
+    It's inserted on spin -> done.
+    It's reused in done, from t1.
+    A loop that may never end holds it back. With --assume-loops-end, it's placed differently.
+
+    --- n - 1 ---
+    """)
+  expect rendered(source).ends_with("It stays where it is.\n")
+}
+
+test "the hint promises no reuse where a textbook only feeds a loop with no way out" {
+  source = "e:\nif c goto l else spin\nl:\nx = a + b\ngoto spin\nspin:\ngoto spin"
+  expect rendered(source).ends_with("With --assume-loops-end, it's placed differently.\n")
+}
+
+// Returns what's printed about each expression, below its heading.
+fn sections(code: Program, loops: Loops) -> List<Text> {
+  text = render(code, optimizer.optimize(code, loops), loops)
+  text.split_text("\n--- ")[1..].map(section => "{section}")
+}
+
+// Returns each place where the new program evaluates the expression, as a block's label and the
+// number of the student's assignments that come before it there.
+fn evaluations(optimized: Optimized, expression: Expression) -> List<(Text, Int)> {
+  var found = List<(Text, Int)>()
+  for block in optimized.program.blocks {
+    var passed = 0
+    for each in block.assignments {
+      if paths.is_evaluation(each, expression) { found.push((block.label, passed)) }
+      if optimized.moves.all(move => move.temporary != each.target) { passed += 1 }
+    }
+  }
+
+  found
+}
+
+test "the hint is given for just the expressions that the option would move" (seed: u64) {
+  for code in generated.programs(seed, count: 10, max_blocks: 9) {
+    ours = optimizer.optimize(code, :may_not_end)
+    textbook = optimizer.optimize(code, :always_end)
+    printed = sections(code, :may_not_end)
+    expect printed.any(section => section.contains("--assume-loops-end"))
+      == (ours.program != textbook.program)
+    for at, expression in code.expressions() {
+      expect printed[at].contains("--assume-loops-end")
+        == (evaluations(ours, expression) != evaluations(textbook, expression))
+    }
+  }
 }
 
 expect rendered("e:\nreturn 1") == "The program has no expressions.\n"
