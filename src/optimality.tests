@@ -4,7 +4,7 @@ import random
 import ./analysis { Loops }
 import ./generated
 import ./optimizer
-import ./paths { assigns_operand, is_evaluation, targets }
+import ./paths { assigns_operand, is_evaluation, is_live, targets }
 import ./program { Expression, Program }
 
 // A rival calculates the expression on these edges, and reuses it wherever every path has it.
@@ -85,16 +85,6 @@ fn cost(old_code: Program, new_code: Program, expression: Expression, route: [In
   }
 
   visits.sum(at => new_code.blocks[at].assignments.count(each => is_evaluation(each, expression)))
-}
-
-fn is_live(code: Program, temporary: Text, at: Int, visited: List<Int> = []) -> Bool {
-  if visited.has(at) { return false }
-  for assignment in code.blocks[at].assignments {
-    if assignment.value == :operand(:variable(temporary)) { return true }
-    if assignment.target == temporary { return false }
-  }
-
-  targets(code.blocks[at]).any(to => is_live(code, temporary, to, visited + [at]))
 }
 
 test "no safe placement is cheaper, and no equal one is later" (seed: u64, loops: Loops) {

@@ -49,3 +49,14 @@ pub fn can_lack(code: Program, expression: Expression, at: Int, visited: List<In
     targets(block).has(at) and can_lack(code, expression, from, visited + [at])
   }
 }
+
+// Whether some path from the start of block `at` copies the temporary before setting it.
+pub fn is_live(code: Program, temporary: Text, at: Int, visited: List<Int> = []) -> Bool {
+  if visited.has(at) { return false }
+  for assignment in code.blocks[at].assignments {
+    if assignment.value == :operand(:variable(temporary)) { return true }
+    if assignment.target == temporary { return false }
+  }
+
+  targets(code.blocks[at]).any(to => is_live(code, temporary, to, visited + [at]))
+}

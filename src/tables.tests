@@ -37,13 +37,28 @@ test "an expression has its tables, and what they lead to" {
     """)
 }
 
+test "a block that both evaluates and kills is shown in the order that it does them" {
+  source = "e:\nx = a + b\na = 1\ngoto m\nm:\nb = 1\nx = a + b\ngoto z\nz:\na = a + b\nreturn"
+  expect rendered(source).contains("""
+    block  uses  kills  leaves  in   out     in   out    later  reuse  keep
+    e      yes   yes    .       .    .       yes  .      yes    .      .
+    m      .     yes    yes     .    yes     .    yes    .      .      yes
+    z      yes   yes    .       yes  .       yes  .      .      yes    .
+    """)
+}
+
+test "roads that differ aren't pointed out where the value isn't needed" {
+  source = "e:\nif c goto l else j\nl:\nx = a + b\ngoto j\nj:\nreturn"
+  expect not rendered(source).contains("On the way into")
+}
+
 test "a repeat within a block is a reuse, unless a kill comes between" {
   expect rendered("e:\nx = a + b\ny = a + b\nreturn").ends_with("\nIt's reused in e, from t1.\n")
   expect rendered("e:\na = a + b\ny = a + b\nreturn").ends_with("\nIt stays where it is.\n")
 }
 
 test "the hint about loops is only given where it would change something" {
-  expect rendered(endless).contains("--assume-loops-end")
+  expect rendered(endless).ends_with("With --assume-loops-end, it's reused more.\n")
   expect not rendered(endless, :always_end).contains("--assume-loops-end")
   expect not rendered(killed).contains("--assume-loops-end")
 }
