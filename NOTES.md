@@ -17,14 +17,15 @@
 4. Assigning to an operand always ends the reuse of an earlier value.
 5. Every repeat that can safely be removed is removed, and calculations go as late as that allows.
 6. What's printed is true: the tables describe my program, the new program can be read back in,
-   and the counts come from really running both.
+   and the counts come from really running both. The "before" run is what my own text does.
 
 ## Other rules
 
 - Two expressions are the same only if they're written the same: `a + b` isn't `b + a`.
 - A block that no path reaches is left out of the tables and the new program, with a note on
   standard error.
-- If a jump leads back to the first block, an empty block called `start` is put before it.
+- If a jump leads back to the first block, an empty block called `start` is put before it. A run
+  shows it in its path, and it takes one of `--max-steps`.
 - The nth expression's temporary is `tn`, and the block that splits an edge is `FROM_to_TO`. A name
   that's taken gets `_2`, `_3` and so on.
 - An edge is only split if a calculation goes on it and it leaves a branch.

@@ -4,6 +4,7 @@ import ./counting
 import ./machine
 import ./meaning
 import ./optimizer { Move, optimize }
+import ./parser
 import ./program { Expression, Program }
 import ./rewriting { inserted, is_inserted, is_known }
 import ./samples { MaxSteps }
@@ -40,6 +41,37 @@ pub proof fn runs_are_preserved(
       2 * steps,
       expression,
     )
+  }
+}
+
+// The same, from the blocks that the student wrote to the sample that's printed. "Before" is just
+// what those blocks do, although the parser has dropped some and may have added one.
+pub proof fn samples_are_true_to_the_source(
+  source: Str,
+  loops: Loops,
+  inputs: Map<Text, Int>,
+  max_steps: MaxSteps,
+  expression: Expression,
+) {
+  claim if parser.read_blocks(source) returns written
+      and parser.parse(source) returns parsed
+      and optimize(parsed.program, loops) returns optimized
+      and samples.compare(parsed.program, optimized.program, inputs, max_steps) returns sample {
+    values = SpecMap.of(inputs)
+    steps = max_steps - parsed.added_steps()
+    if meaning.results_from(written, 0, values, steps) is some(results) {
+      (sample.before.ending is :returned(shown) and shown == results)
+        and sample.before.count(expression)
+          == meaning.count_from(written, 0, values, steps, expression)
+        and sample.after.ending == sample.before.ending
+        and sample.after.count(expression) <= sample.before.count(expression)
+    } else {
+      sample.before.ending is :stopped(_)
+    }
+  }
+
+  if parser.parse(source) returns parsed {
+    runs_are_preserved(parsed.program, loops, inputs, max_steps, expression)
   }
 }
 

@@ -1,12 +1,10 @@
 // Reads a program's text, which has one label, assignment or jump on each line.
-import graph
 import scan { Scanner }
-import ./program { Assignment, Block, Exit, Expression, Operand, Operator, Program, Value }
+import ./program { Assignment, Block, Exit, Expression, Operand, Operator, Value }
+import ./routes
+import ./tidying { Tidied }
 
 pub data Mistake { line: Int, message: Text }
-
-// `unreachable` has the labels of the blocks that were left out, since no path leads to them.
-pub data Parsed { program: Program, unreachable: List<Text> }
 
 const name_characters = ascii_set_where(c => c is 'a'..='z' | 'A'..='Z' | '0'..='9' | '_')
 const keywords: List<Text> = ["if", "goto", "else", "return"]
@@ -152,35 +150,8 @@ fn Section.block(take self, positions: Map<Text, Int>) -> Block {
   Block { label: @label, assignments, exit: ending }
 }
 
-// Leaves out the blocks that no path reaches, which would only mislead the analysis, and adds an
-// empty block at the front if a jump leads back to the first.
-fn tidy(blocks: [Block], labels: Set<Text>) -> Parsed {
-  // allow(slow-guard): it checks each edge once, for the whole program.
-  is_reached = graph.Graph.of_lists(blocks.map(block => block.exit.successors())).reached([0])
-  var kept = List<Block>(), unreachable = List<Text>(), new_positions = List<Int>()
-  needs_start = any at, block in blocks { is_reached[at] and block.exit.successors().has(0) }
-  if needs_start {
-    label = program.unused_name("start", labels)
-    kept.push(Block { label, assignments: [], exit: :jump(0) })
-  }
-
-  for at, block in blocks {
-    new_positions.push(kept.size)
-    if is_reached[at] { kept.push(block) } else { unreachable.push(block.label) }
-  }
-
-  for edit block in kept {
-    block.exit = match block.exit {
-      :jump(to) => :jump(new_positions[to])
-      :branch(condition, yes, no) => :branch(condition, new_positions[yes], new_positions[no])
-      :finish(results) => :finish(results)
-    }
-  }
-
-  Parsed { program: Program { blocks: kept }, unreachable }
-}
-
-pub fn parse(source: Str) -> Parsed {
+// Returns the blocks just as they're written.
+pub fn read_blocks(source: Str) -> List<Block> {
   sections = split_at_labels(source.trim_prefix("\u{feff}"))
   if sections.is_empty() {
     fail Mistake { line: 1, message: "the program has no blocks" }
@@ -193,5 +164,12 @@ pub fn parse(source: Str) -> Parsed {
     }
   }
 
-  tidy(sections.map(section => (copy section).block(positions)), Set.of(positions.keys()))
+  sections.map(section => (copy section).block(positions))
+}
+
+pub fn parse(source: Str) -> Tidied {
+  claim if succeeds and read_blocks(source) returns written { result.runs_as(written) }
+  claim if succeeds { routes.are_all_reachable(result.program.blocks) }
+
+  tidying.tidy(read_blocks(source))
 }
