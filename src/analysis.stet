@@ -1,6 +1,8 @@
 // Works out where an expression is available, and where it's sure to be needed (or "anticipated").
+import ./availability
 import ./flow { Equation }
 import ./program { Assignment, Block, Expression, Program }
+import ./routes { Trail, are_all_reachable, is_route_to }
 
 // What some assignments do first, or do last, to an expression.
 pub type Event = evaluation | kill | nothing
@@ -112,6 +114,30 @@ pub spec fn does_without(
       or (loops is :may_not_end and any at in path { blocks[last].exit.leads_to(at) }))
 }
 
+// Whether the expression has been evaluated since its operands were last assigned, when this path
+// enters its last block.
+pub spec fn brings_value(blocks: [Block], expression: Expression, trail: Trail) -> Bool {
+  decreases trail.steps.size
+
+  from = trail.earlier().steps.last() else return false
+  block = blocks.get(from) else return false
+  passes(last_of(block.assignments, expression), brings_value(blocks, expression, trail.earlier()))
+}
+
+// Every path from the program's start has the value when it enters this block.
+pub spec fn is_always_brought(blocks: [Block], expression: Expression, at: Int) -> Bool {
+  every trail: Trail {
+    if is_route_to(blocks, trail, at) { brings_value(blocks, expression, trail) }
+  }
+}
+
+// The facts call the value available just where every path has it.
+pub spec fn is_availability_exact(blocks: [Block], expression: Expression, facts: [Facts]) -> Bool {
+  facts.size == blocks.size and every at in 0..blocks.size {
+    facts[at].available_in == is_always_brought(blocks, expression, at)
+  }
+}
+
 // `neighbors` are the blocks that the fact flows in from. It doesn't come from outside the program.
 fn equation(event: Event, neighbors: [Int]) -> Equation {
   match event {
@@ -138,6 +164,18 @@ spec fn is_cut_off(events: [Event], neighbors: [List<Int>], group: [Int]) -> Boo
   }
 }
 
+// The fact can stay throughout this group of blocks: each one starts it, or has nothing to do with
+// it and gets it only from within the group.
+pub spec fn is_sustained(events: [Event], neighbors: [List<Int>], group: [Int]) -> Bool {
+  neighbors.size == events.size and every at in group {
+    0 <= at < events.size and match events[at] {
+      :evaluation => true
+      :kill => false
+      :nothing => neighbors[at].size > 0 and every neighbor in neighbors[at] { group.has(neighbor) }
+    }
+  }
+}
+
 // Returns, for each block, whether the fact is true once it has flowed through the block.
 fn propagate(events: [Event], neighbors: [List<Int>], start: Bool) -> List<Bool> {
   require neighbors.size == events.size
@@ -149,6 +187,12 @@ fn propagate(events: [Event], neighbors: [List<Int>], start: Bool) -> List<Bool>
   claim every group: List<Int> {
     if not start and is_cut_off(events, neighbors, group) {
       every at in group { not result[at] }
+    }
+  }
+
+  claim every group: List<Int> {
+    if start and is_sustained(events, neighbors, group) {
+      every at in group { result[at] }
     }
   }
 
@@ -169,6 +213,8 @@ pub fn analyze(code: Program, expression: Expression, loops: Loops) -> List<Fact
   claim every path: List<Int> {
     if does_without(code.blocks, expression, path, loops) { not result[path[0]].needed_in }
   }
+
+  claim if are_all_reachable(code.blocks) { is_availability_exact(code.blocks, expression, result) }
 
   count = code.blocks.size
   first = code.blocks.map(block => first_event(block.assignments, expression))
@@ -195,6 +241,14 @@ pub fn analyze(code: Program, expression: Expression, loops: Loops) -> List<Fact
   } by {
     path_goes_on(code.blocks, expression, path)
     prove is_cut_off(first, successors, path)
+  }
+
+  prove if are_all_reachable(code.blocks) {
+    is_availability_exact(code.blocks, expression, facts)
+  } by {
+    availability.leavers_are_sustained(code, expression, last, predecessors)
+    prove every at in availability.leavers(code.blocks, expression) { available_out[at] }
+    availability.is_exact(code, expression, facts)
   }
 
   facts

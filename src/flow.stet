@@ -23,6 +23,17 @@ pub spec fn is_unsupported(equations: [Equation], group: [Int]) -> Bool {
   }
 }
 
+// Nothing outside this group of unknowns forces any of them to be false.
+pub spec fn is_self_supporting(equations: [Equation], group: [Int]) -> Bool {
+  every at in group {
+    0 <= at < equations.size and match equations[at] {
+      :given(value) => value
+      :all_of(others) => every other in others { group.has(other) }
+      :some_of(others) => any other in others { group.has(other) }
+    }
+  }
+}
+
 fn Equation.value(self, values: [Bool]) -> Bool {
   claim result == right_side(self, values)
 
@@ -41,6 +52,12 @@ pub fn solve(equations: [Equation], start: Bool) -> List<Bool> {
   claim every group: List<Int> {
     if not start and is_unsupported(equations, group) {
       every at in group { not result[at] }
+    }
+  }
+
+  claim every group: List<Int> {
+    if start and is_self_supporting(equations, group) {
+      every at in group { result[at] }
     }
   }
 

@@ -1,12 +1,13 @@
 // What the optimizer is proved to do, for every program and all inputs.
-import ./analysis { Loops, does_without, last_of }
+import ./analysis { Loops, does_without, is_always_brought, last_of, passes }
 import ./counting
 import ./machine
 import ./meaning
 import ./optimizer { Move, optimize }
 import ./parser
 import ./program { Expression, Program }
-import ./rewriting { inserted, is_inserted, is_known }
+import ./rewriting { inserted, is_inserted, is_known, replaced }
+import ./routes { are_all_reachable }
 import ./samples { MaxSteps }
 import ./simulation
 
@@ -135,4 +136,30 @@ proof fn stays_unknown(code: Program, move: Move, path: [Int], step: Int) {
 
   if step > 1 { stays_unknown(code, move, path, step - 1) }
   analysis.untouched_both_ways(code.blocks[path[step - 1]].assignments, move.plan.expression)
+}
+
+// An evaluation becomes a copy if every path to it already has the value. That each block is
+// reachable is claimed by the parser.
+pub proof fn known_values_are_reused(
+  code: Program,
+  loops: Loops,
+  at: Int,
+  index: Int,
+  expression: Expression,
+) {
+  require are_all_reachable(code.blocks), 0 <= at < code.blocks.size
+
+  spec assignments = code.blocks[at].assignments
+
+  require 0 <= index < assignments.size, assignments[index].evaluates(expression)
+  require passes(
+    last_of(assignments[..index], expression),
+    is_always_brought(code.blocks, expression, at),
+  )
+
+  claim if optimize(code, loops) returns optimized {
+    replaced(optimized.moves, at, assignments, index) is [only] and only.value is :operand(_)
+  }
+
+  prove code.evaluates(expression)
 }

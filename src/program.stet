@@ -154,6 +154,12 @@ pub spec fn Program.mentions_operands(self, expression: Expression) -> Bool {
     and (if expression.right is :variable(name) { @mentions(name) } else { true })
 }
 
+pub spec fn Program.evaluates(self, expression: Expression) -> Bool {
+  any block in @blocks {
+    any assignment in block.assignments { assignment.evaluates(expression) }
+  }
+}
+
 // Returns each expression once, in the order that they first appear.
 pub fn Program.expressions(self) -> List<Expression> {
   claim every i, one in result {
@@ -161,6 +167,9 @@ pub fn Program.expressions(self) -> List<Expression> {
   }
 
   claim every expression in result { @mentions_operands(expression) }
+  claim every expression: Expression {
+    if @evaluates(expression) { result.has(expression) }
+  }
 
   var found = Set<Expression>()
   for block in @blocks {
