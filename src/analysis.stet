@@ -1,4 +1,5 @@
 // Works out where an expression is available, and where it's sure to be needed (or "anticipated").
+import ./anticipation
 import ./availability
 import ./flow { Equation }
 import ./program { Assignment, Block, Expression, Program }
@@ -114,6 +115,25 @@ pub spec fn does_without(
       or (loops is :may_not_end and any at in path { blocks[last].exit.leads_to(at) }))
 }
 
+// Some path from this block's start does without the value.
+pub spec fn can_do_without(blocks: [Block], expression: Expression, at: Int, loops: Loops) -> Bool {
+  any trail: Trail {
+    does_without(blocks, expression, trail.steps, loops) and trail.steps[0] == at
+  }
+}
+
+// The facts call the value needed wherever no path does without it.
+pub spec fn has_every_need(
+  blocks: [Block],
+  expression: Expression,
+  facts: [Facts],
+  loops: Loops,
+) -> Bool {
+  facts.size == blocks.size and every at in 0..blocks.size {
+    facts[at].needed_in or can_do_without(blocks, expression, at, loops)
+  }
+}
+
 // Whether the expression has been evaluated since its operands were last assigned, when this path
 // enters its last block.
 pub spec fn brings_value(blocks: [Block], expression: Expression, trail: Trail) -> Bool {
@@ -214,6 +234,7 @@ pub fn analyze(code: Program, expression: Expression, loops: Loops) -> List<Fact
     if does_without(code.blocks, expression, path, loops) { not result[path[0]].needed_in }
   }
 
+  claim has_every_need(code.blocks, expression, result, loops)
   claim if are_all_reachable(code.blocks) { is_availability_exact(code.blocks, expression, result) }
 
   count = code.blocks.size
@@ -249,6 +270,15 @@ pub fn analyze(code: Program, expression: Expression, loops: Loops) -> List<Fact
     availability.leavers_are_sustained(code, expression, last, predecessors)
     prove every at in availability.leavers(code.blocks, expression) { available_out[at] }
     availability.is_exact(code, expression, facts)
+  }
+
+  prove has_every_need(code.blocks, expression, facts, loops) by {
+    if loops is :always_end {
+      anticipation.needers_are_sustained(code, expression, first, successors)
+      prove every at in anticipation.needers(code.blocks, expression) { needed_in[at] }
+    } else {
+      anticipation.unneeded_has_a_path(code, expression, facts)
+    }
   }
 
   facts

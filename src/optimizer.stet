@@ -13,7 +13,7 @@ pub data Optimized { program: Program, moves: List<Move> }
 fn plan_moves(code: Program, loops: Loops) -> List<Move> {
   claim rewriting.are_sound(code, result)
   claim every move in result { move.plan.is_never_wasted(code.blocks, loops) }
-  claim rewriting.are_complete(code, result)
+  claim rewriting.are_complete(code, result, loops)
 
   expressions = code.expressions()
   var taken = code.variables(), moves = List<Move>()
@@ -160,7 +160,7 @@ pub fn optimize(code: Program, loops: Loops) -> Optimized {
   claim rewriting.are_sound(code, result.moves)
   claim rewriting.is_rewrite(code, result.moves, result.program.blocks)
   claim every move in result.moves { move.plan.is_never_wasted(code.blocks, loops) }
-  claim rewriting.are_complete(code, result.moves)
+  claim rewriting.are_complete(code, result.moves, loops)
 
   moves = plan_moves(code, loops)
   Optimized { program: rewrite(code, moves), moves }

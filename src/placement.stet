@@ -75,10 +75,12 @@ pub spec fn Plan.is_never_wasted(self, blocks: [Block], loops: Loops) -> Bool {
   }
 }
 
-// The plan starts from all that's true of the paths, so long as each block is on one.
-pub spec fn Plan.misses_nothing(self, blocks: [Block]) -> Bool {
-  not routes.are_all_reachable(blocks)
-    or analysis.is_availability_exact(blocks, @expression, @facts)
+// The plan starts from all that's true of the paths. A block that's on none would hide some of
+// that.
+pub spec fn Plan.misses_nothing(self, blocks: [Block], loops: Loops) -> Bool {
+  analysis.has_every_need(blocks, @expression, @facts, loops)
+    and (not routes.are_all_reachable(blocks)
+      or analysis.is_availability_exact(blocks, @expression, @facts))
 }
 
 pub spec fn Plan.covers(self, at: Int) -> Bool {
@@ -118,7 +120,7 @@ fn kept_equation(plan: Plan, at: Int, successors: [Int]) -> Equation {
 pub fn plan(code: Program, expression: Expression, loops: Loops) -> Plan {
   claim result.expression == expression and result.fits(code.blocks)
   claim result.is_never_wasted(code.blocks, loops)
-  claim result.misses_nothing(code.blocks)
+  claim result.misses_nothing(code.blocks, loops)
 
   count = code.blocks.size
   facts = analysis.analyze(code, expression, loops)

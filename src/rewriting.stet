@@ -1,5 +1,5 @@
 // What the optimizer makes of a program, for the proofs. The optimizer is proved to make just this.
-import ./analysis { first_of, last_of, passes }
+import ./analysis { Loops, first_of, last_of, passes }
 import ./optimizer { Move }
 import ./program { Assignment, Block, Expression, Program }
 
@@ -11,12 +11,13 @@ pub spec fn are_sound(code: Program, moves: [Move]) -> Bool {
 }
 
 // Each of the program's expressions has a move, whose plan overlooks nothing.
-pub spec fn are_complete(code: Program, moves: [Move]) -> Bool {
-  (every move in moves { move.plan.misses_nothing(code.blocks) }) and every expression: Expression {
-    if code.evaluates(expression) {
-      any move in moves { move.plan.expression == expression }
+pub spec fn are_complete(code: Program, moves: [Move], loops: Loops) -> Bool {
+  (every move in moves { move.plan.misses_nothing(code.blocks, loops) })
+    and every expression: Expression {
+      if code.evaluates(expression) {
+        any move in moves { move.plan.expression == expression }
+      }
     }
-  }
 }
 
 pub spec fn is_new(code: Program, move: Move) -> Bool {
