@@ -5,6 +5,7 @@ import ./meaning { count_in }
 import ./optimizer { Move }
 import ./program { Assignment, Expression, Program }
 import ./rewriting { are_distinct, are_sound, inserted, is_inserted, replaced, rewritten }
+import ./rivals { unskipped }
 
 // How many evaluations the new program may have made ahead of the old, by the start of block `at`.
 pub spec fn owed(moves: [Move], at: Int, expression: Expression) -> Int {
@@ -23,7 +24,7 @@ spec fn repaid(moves: [Move], at: Int, assignments: [Assignment], expression: Ex
   if first_of(assignments, expression) == :evaluation { owed(moves, at, expression) } else { 0 }
 }
 
-proof fn first_of_longer(assignments: [Assignment], count: Int, expression: Expression) {
+pub proof fn first_of_longer(assignments: [Assignment], count: Int, expression: Expression) {
   require 0 < count <= assignments.size
   decreases count
 
@@ -100,4 +101,39 @@ pub proof fn step_balances(
   block_repays(moves, from, assignments, assignments.size, expression)
   edge_borrows_once(moves, from, to, expression)
   analysis.untouched_both_ways(assignments, expression)
+}
+
+// A block's new assignments evaluate an expression just where its plan doesn't have the value.
+pub proof fn block_follows_plan(
+  moves: [Move],
+  move: Move,
+  at: Int,
+  assignments: [Assignment],
+  count: Int,
+) {
+  require are_distinct(moves), moves.has(move), move.plan.covers(at), 0 <= count <= assignments.size
+  decreases count
+  claim count_in(rewritten(moves, at, assignments, count), move.plan.expression)
+    == unskipped(assignments[..count], move.plan.expression, move.plan.is_known(at))
+
+  if count > 0 { block_follows_plan(moves, move, at, assignments, count - 1) }
+}
+
+pub proof fn absent_is_never_counted(
+  code: Program,
+  at: Int,
+  values: SpecMap<Text, Int>,
+  steps: Int,
+  expression: Expression,
+) {
+  require not code.evaluates(expression)
+  decreases steps
+  claim meaning.count_from(code.blocks, at, values, steps, expression) == 0
+
+  if steps > 0
+      and code.blocks.get(at) is some(block)
+      and meaning.after_all(block.assignments, values) is some(end)
+      and meaning.next_block(block.exit, end) is some(to) {
+    absent_is_never_counted(code, to, end, steps - 1, expression)
+  }
 }

@@ -7,6 +7,7 @@ import ./optimizer { Move, optimize }
 import ./parser
 import ./program { Expression, Program }
 import ./rewriting { inserted, is_inserted, is_known, replaced }
+import ./rivals { Rival }
 import ./routes { are_all_reachable }
 import ./samples { MaxSteps }
 import ./simulation
@@ -162,4 +163,45 @@ pub proof fn known_values_are_reused(
   }
 
   prove code.evaluates(expression)
+}
+
+// Every repeat that can safely be removed is removed: on a run that completes, no safe placement
+// evaluates an expression less often than the new program does.
+pub proof fn no_safe_placement_is_cheaper(
+  code: Program,
+  loops: Loops,
+  inputs: Map<Text, Int>,
+  steps: MaxSteps,
+  expression: Expression,
+  rival: Rival,
+) {
+  require are_all_reachable(code.blocks), rival.is_safe(code.blocks, expression, loops)
+
+  spec values = SpecMap.of(inputs)
+  claim if optimize(code, loops) returns optimized
+      and machine.run(code, inputs, steps) returns before
+      and machine.run(optimized.program, inputs, 2 * steps) returns after
+      and before.ending is :returned(_) {
+    after.count(expression) <= rival.count_from(code.blocks, 0, values, steps, expression)
+  }
+
+  if optimize(code, loops) returns optimized
+      and meaning.results_from(code.blocks, 0, values, steps) is not none {
+    simulation.runs_alike(
+      code,
+      optimized.moves,
+      optimized.program.blocks,
+      0,
+      values,
+      values,
+      steps,
+      2 * steps,
+      expression,
+    )
+    if optimized.moves.first_where(move => move.plan.expression == expression) is some(move) {
+      rivals.plan_is_cheapest(code, loops, move.plan, rival, values, steps)
+    } else {
+      counting.absent_is_never_counted(code, 0, values, steps, expression)
+    }
+  }
 }

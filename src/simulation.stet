@@ -11,6 +11,7 @@ import ./program { Assignment, Block, Expression, Operand, Program }
 import ./rewriting {
   are_sound, inserted, is_inserted, is_known, is_rewrite, is_wanted, replaced, rewritten,
 }
+import ./rivals
 
 pub spec fn agree(
   code: Program,
@@ -351,10 +352,17 @@ pub proof fn runs_alike(
   claim count_from(new_blocks, at, new_values, new_steps, expression)
       + counting.owed(moves, at, expression)
     <= count_from(code.blocks, at, values, steps, expression)
+  claim if moves.first_where(move => move.plan.expression == expression) is some(move) {
+    count_from(new_blocks, at, new_values, new_steps, expression)
+      == rivals.planned_count(move.plan, code.blocks, at, values, steps)
+  }
 
   block = code.blocks[at]
   block_keeps_step(code, moves, at, block.assignments.size, values, new_values)
   body = rewritten(moves, at, block.assignments, block.assignments.size)
+  if moves.first_where(move => move.plan.expression == expression) is some(move) {
+    counting.block_follows_plan(moves, move, at, block.assignments, block.assignments.size)
+  }
 
   if after_all(block.assignments, values) is some(end)
       and after_all(body, new_values) is some(new_end) {
@@ -363,6 +371,7 @@ pub proof fn runs_alike(
       same_results(code, results, end, new_end)
     } else if next_block(block.exit, end) is some(to) {
       counting.step_balances(code, moves, at, to, expression)
+      counting.edge_borrows_once(moves, at, to, expression)
       edge_keeps_step(code, moves, at, to, end, new_end, steps - 1)
       if after_all(inserted(moves, at, to), new_end) is some(next) {
         crosses_edge(
