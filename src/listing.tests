@@ -38,3 +38,57 @@ test "the annotated program reads back, and runs as the new one does" (seed: u64
     expect printed.ending == expected.ending and printed.evaluations == expected.evaluations
   }
 }
+
+// Takes back each change, going by its comment alone.
+fn undone(annotated_text: Str) -> Text {
+  var lines = List<Text>(), saved: Text? = none, is_in_split = false
+  for whole in annotated_text.lines() {
+    (written, comment) = whole.cut('#')
+    (text, words) = (written.trim_end(), (comment else "").trim())
+    target = text.cut('=').0
+    if words == "splits an edge" {
+      is_in_split = true
+      lines.push(text)
+    } else if is_in_split and text.starts_with("  goto ") {
+      // The branch is above any blocks that split its edges.
+      label = (lines.pop() else "").trim_suffix(":")
+      branch = lines.pop() else ""
+      next = text.trim_prefix("  goto ")
+      lines.push(
+        "  " + branch.words().map(word => if word == label { next } else { word }).join(" ")
+      )
+      is_in_split = false
+    } else if words == "saved for reuse" {
+      saved = "{text.cut('=').1 else ""}"
+    } else if words.strip_prefix("was") is some(value) {
+      lines.push("{target}={value}")
+    } else if saved.take() is some(value) {
+      lines.push("{target}={value}")
+    } else if words != "inserted" {
+      lines.push(whole)
+    }
+  }
+
+  lines.join("\n") + "\n"
+}
+
+test "taking back what the comments describe gives the old program" (seed: u64, loops: Loops) {
+  for code in generated.programs(seed, count: 5, max_blocks: 9) {
+    expect undone(annotated(code, optimizer.optimize(code, loops))) == plain(code)
+  }
+}
+
+test "each temporary's comments name its own expression" {
+  source = "e:\na = 1\ngoto l\nl:\nx = a + b\ny = a * b\nif c goto l else z\nz:\nreturn"
+  code = parser.parse(source).program
+  expect annotated(code, optimizer.optimize(code, :may_not_end)).starts_with("""
+    e:
+      a = 1
+      t1 = a + b              # inserted
+      t2 = a * b              # inserted
+      goto l
+    l:
+      x = t1                  # was a + b
+      y = t2                  # was a * b
+    """)
+}

@@ -1,6 +1,5 @@
 // Compares the optimizer with every safe way to place one expression in a small program. None may
 // evaluate it less often on any path, and none that's as good may hold its value for less time.
-import random
 import ./analysis { Loops }
 import ./generated
 import ./optimizer
@@ -88,9 +87,7 @@ fn cost(old_code: Program, new_code: Program, expression: Expression, route: [In
 }
 
 test "no safe placement is cheaper, and no equal one is later" (seed: u64, loops: Loops) {
-  var rng = random.new(seed)
-  for _ in 0..5 {
-    code = generated.random_program(edit rng, max_blocks: 6)
+  for code in generated.programs(seed, count: 5, max_blocks: 6) {
     routes = routes_from(code, [0])
     optimized = optimizer.optimize(code, loops)
 
@@ -111,9 +108,8 @@ test "no safe placement is cheaper, and no equal one is later" (seed: u64, loops
 }
 
 test "a value is only put in a temporary if it's reused" (seed: u64) {
-  var rng = random.new(seed)
-  for _ in 0..10 {
-    optimized = optimizer.optimize(generated.random_program(edit rng, max_blocks: 9), :may_not_end)
+  for code in generated.programs(seed, count: 10, max_blocks: 9) {
+    optimized = optimizer.optimize(code, :may_not_end)
     for move in optimized.moves {
       for block in optimized.program.blocks {
         is_live_after = targets(block).any(to => is_live(optimized.program, move.temporary, to))
