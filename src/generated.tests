@@ -13,6 +13,11 @@ const assignments: List<Text> = [
 const conditions: List<Text> = ["p", "q", "i", "b", "x"]
 
 pub fn random_program(edit rng: random.Rng, max_blocks: Int) -> Program {
+  parser.parse(random_source(edit rng, max_blocks)).program
+}
+
+// It may have blocks that no path reaches, and jumps back to the first.
+pub fn random_source(edit rng: random.Rng, max_blocks: Int) -> Text {
   count = rng.between(1, max_blocks)
   var source = ""
   for at in 0..count {
@@ -36,7 +41,7 @@ pub fn random_program(edit rng: random.Rng, max_blocks: Int) -> Program {
     })
   }
 
-  parser.parse(source).program
+  source
 }
 
 // Has one expression, many empty blocks and jumps in any direction. So it often has what the

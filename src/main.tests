@@ -1,5 +1,8 @@
 // These tests run the real main on a simulated machine.
+import random
 import server/scenarios { CommandResult, run_command }
+import ./by_hand { Outcome }
+import ./generated
 
 const diamond: [u8] = embed "../examples/diamond.txt"
 
@@ -60,5 +63,89 @@ test "--assume-loops-end moves a division above a loop that may not end" with sc
   with_tool(() => {
     expect not run_command("-", input: source).stdout.contains("It's inserted")
     expect run_command("--assume-loops-end -", input: source).stdout.contains("inserted on a -> j")
+  })
+}
+
+const symbols: List<Text> = ["+", "-", "*", "/", "%", "==", "!=", "<", "<=", ">", ">="]
+
+// Returns the lines below the first run's heading, with one space between their words.
+fn first_run(output: Str) -> List<Text> {
+  below = output.split_text("\n--- run ")[1].lines()[1..].filter(line => not line.is_empty())
+  below.map(line => line.words().list().join(" "))
+}
+
+fn count_rows(before: Outcome, after: Outcome) -> List<Text> {
+  var rows = List<Text>()
+  for name in Set.of(before.counts.keys() + after.counts.keys()) {
+    (was, now) = (before.counts.get(name) else 0, after.counts.get(name) else 0)
+    rows.push("{name} {was} {now} {was - now}")
+  }
+
+  (total, new_total) = (before.counts.values().sum(), after.counts.values().sum())
+  rows.sorted() + ["total {total} {new_total} {total - new_total}"]
+}
+
+// Runs the command, and then the student's text and the printed program by hand.
+fn check_against_hand(source: Str, inputs: Map<Text, Int>) {
+  option = inputs.map((name, value) => "{name}={value}").join(",")
+  output = run_command("--max-steps 41 --run {option} -", input: source).stdout
+  new_program = output.split_text("NEW PROGRAM\n")[1].split_text("SAMPLE RUNS\n")[0]
+  added: List<Text> = if new_program.starts_with("\nstart:") { ["start"] } else { [] }
+  before = by_hand.run(source, inputs, 41 - added.size)
+  after =
+    by_hand.run(new_program, inputs, if before.ending == "is still running" { 41 } else { 82 })
+
+  lines = first_run(output)
+  path = added + before.labels
+  rest = if path.size > 12 { " -> ... ({path.size} blocks in all)" } else { "" }
+  expect lines[0] == "path {path.first_items(12).join(" -> ")}{rest}"
+  expect lines[1].split_text(" after ")[0] == "before {before.ending}"
+  expect lines[2].split_text(" after ")[0] == "after {after.ending}"
+  if before.ending.starts_with("returns") {
+    expect lines[3] == "evaluations before after saved"
+    expect lines[4..lines.size - 1].sorted() + [lines[lines.size - 1]] == count_rows(before, after)
+  } else {
+    expect lines[3..] == ["The run didn't complete, so there are no counts to compare."]
+  }
+}
+
+test "a run shows what my text and the printed program do by hand" (seed: u64) with scenarios {
+  with_tool(() => {
+    var rng = random.new(seed)
+    for _ in 0..5 {
+      symbol = symbols[rng.below(symbols.size)]
+      source = generated.random_source(edit rng, max_blocks: 10).replace("a / b", "a {symbol} b")
+      variables = parser.parse(source).program.variables()
+      var inputs = generated.random_inputs(edit rng)
+      inputs.retain((name, _) => variables.has(name))
+      if not inputs.is_empty() { check_against_hand(source, inputs) }
+    }
+  })
+}
+
+test "each operator does what its symbol says" with scenarios {
+  with_tool(() => {
+    for symbol in symbols {
+      for (a, b) in [(-7, 2), (2, 2), (7, -2), (7, 0), (Int.min_value(), -1)] {
+        check_against_hand("e:\nx = a {symbol} b\nreturn x, a", Map.of_pairs([("a", a), ("b", b)]))
+      }
+    }
+  })
+}
+
+test "a path is cut short after 12 blocks, and an added start takes a step" with scenarios {
+  with_tool(() => {
+    for n in [10, 11, 39, 40] {
+      source = "l:\nn = n - 1\nif n goto l else z\nunused:\ngoto l\nz:\nreturn"
+      check_against_hand(source, Map.of_pairs([("n", n)]))
+    }
+  })
+}
+
+test "the new program may fail sooner, and its own fault is shown" with scenarios {
+  source = "e:\ngoto l\nl:\nx = n\ny = 1 / z\nif x goto l else out\nout:\nreturn"
+  with_tool(() => {
+    expect first_run(run_command("--run z=0 -", input: source).stdout)[1..3]
+      == ["before stops, since n has no value", "after stops at a division by zero"]
   })
 }
