@@ -5,6 +5,8 @@ import ./by_hand { Outcome }
 import ./generated
 
 const diamond: [u8] = embed "../examples/diamond.txt"
+const diamond_report: [u8] = embed "../examples/diamond.report.txt"
+const endless: [u8] = embed "../examples/endless.txt"
 
 fn with_tool(scene: fn()) {
   scenarios.run(main, autostart: false, () => {
@@ -17,6 +19,33 @@ test "a program is read from a file or from standard input" with scenarios {
   with_tool(() => {
     expect run_command("diamond").stdout.contains("  y = t1 ")
     expect run_command("-", input: diamond) == run_command("diamond")
+  })
+}
+
+test "the whole report, with the runs that the command picks" with scenarios {
+  with_tool(() => {
+    expect run_command("diamond")
+      == CommandResult { exit_code: 0, stdout: diamond_report.utf8_lossy() }
+  })
+}
+
+test "--max-steps limits a run that's picked, and is 100,000 by default" with scenarios {
+  with_tool(() => {
+    expect run_command("--max-steps 7 -", input: "a:\ngoto a").stdout.contains("""
+      --- run 1: no inputs ---
+
+      path    start -> a -> a -> a -> a -> a -> a
+      before  is still running after 7 blocks (see --max-steps)
+      """)
+    expect run_command("-", input: "a:\ngoto a").stdout.contains("running after 100,000 blocks")
+  })
+}
+
+test "the hint about loops is only printed without the option" with scenarios {
+  with_tool(() => {
+    expect run_command("--max-steps 9 -", input: endless).stdout.contains("--assume-loops-end")
+    expect not run_command("--max-steps 9 --assume-loops-end -", input: endless).stdout
+      .contains("--assume-loops-end")
   })
 }
 

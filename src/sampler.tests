@@ -1,3 +1,5 @@
+import ./generated
+import ./machine
 import ./optimizer
 import ./parser
 
@@ -19,7 +21,8 @@ test "the runs take each road once" {
 }
 
 test "a road that needs one of the program's own numbers is found" {
-  expect picked("e:\nc = n == 4711\nif c goto l else r\nl:\nreturn 1\nr:\nreturn 2").size == 2
+  comparison = each("n == 4711", "4711 == n")
+  expect picked("e:\nc = {comparison}\nif c goto l else r\nl:\nreturn 1\nr:\nreturn 2").size == 2
 }
 
 test "a program with no inputs or no branches gets one run" {
@@ -31,4 +34,42 @@ test "if no run completes, one of them is shown" {
     == [:stopped(:division_by_zero)]
   expect picked("e:\nif c goto e else e").map(sample => sample.before.ending)
     == [:stopped(:out_of_steps)]
+}
+
+test "no more than six runs are picked" {
+  var source = ""
+  for at in 0..9 {
+    source.add("b{at}:\nc = n == {at}\nif c goto out else b{at + 1}\n")
+  }
+
+  expect picked(source + "b9:\ngoto out\nout:\nreturn").size == 6
+}
+
+test "each run is a real one of both programs, and shows something new" (seed: u64) {
+  for code in generated.programs(seed, count: 1, max_blocks: 7) {
+    new_code = optimizer.optimize(code, :may_not_end).program
+    runs = pick_samples(code, new_code, 20)
+    expect 1 <= runs.size <= 6
+
+    var shown = Set<Text>()
+    for index, sample in runs {
+      expect sample.before == machine.run(code, sample.inputs, 20)
+      if sample.before.ending is :stopped(_) {
+        expect runs.size == 1
+        continue
+      }
+
+      expect sample.after == machine.run(new_code, sample.inputs, 40)
+      had = shown.size
+      path = sample.before.path
+      for step in 1..path.size { shown.add("edge {path[step - 1]} {path[step]}") }
+      for at, expression in code.expressions() {
+        if sample.after.count(expression) < sample.before.count(expression) {
+          shown.add("saves {at}")
+        }
+      }
+
+      expect index == 0 or shown.size > had
+    }
+  }
 }
