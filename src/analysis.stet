@@ -275,6 +275,8 @@ pub fn analyze(code: Program, expression: Expression, loops: Loops) -> List<Fact
   prove has_every_need(code.blocks, expression, facts, loops) by {
     if loops is :always_end {
       anticipation.needers_are_sustained(code, expression, first, successors)
+
+      // `propagate` found the greatest solution, which keeps any such group.
       prove every at in anticipation.needers(code.blocks, expression) { needed_in[at] }
     } else {
       anticipation.unneeded_has_a_path(code, expression, facts)

@@ -37,12 +37,6 @@ proof fn path_can_be_finished(code: Program, expression: Expression, facts: [Fac
     .first_where(to => blocks[last].exit.leads_to(to) and not facts[to].needed_in)
   if next is some(to) and not path.has(to) {
     longer = path + [to]
-    count_differs_at(
-      range_list(0, blocks.size),
-      to,
-      at => not path.has(at),
-      at => not longer.has(at),
-    )
     path_can_be_finished(code, expression, facts, longer)
   } else {
     trail = Trail { steps: path }

@@ -44,7 +44,6 @@ proof fn source_leaves_it(blocks: [Block], expression: Expression, from: Int, to
     }
   } by {
     routes.route_goes_on(blocks, trail, from, to)
-    prove brings_value(blocks, expression, trail.then(to))
   }
 }
 
@@ -56,7 +55,6 @@ proof fn sources_leave_it(code: Program, expression: Expression, at: Int) {
     if code.blocks[from].exit.leads_to(at) { always_leaves(code.blocks, expression, from) }
   }
 
-  prove routes.is_reachable(code.blocks, at)
   prove every from in 0..code.blocks.size {
     if code.blocks[from].exit.leads_to(at) { always_leaves(code.blocks, expression, from) }
   } by {

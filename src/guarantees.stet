@@ -161,8 +161,6 @@ pub proof fn known_values_are_reused(
   claim if optimize(code, loops) returns optimized {
     replaced(optimized.moves, at, assignments, index) is [only] and only.value is :operand(_)
   }
-
-  prove code.evaluates(expression)
 }
 
 // Every repeat that can safely be removed is removed: on a run that completes, no safe placement

@@ -160,7 +160,6 @@ proof fn lead_is_paid_for(
   holding_saves_one(assignments, plan.expression)
   analysis.untouched_both_ways(assignments, plan.expression)
   held_is_safe(code, loops, plan, rival, from)
-  held_is_safe(code, loops, plan, rival, to)
 }
 
 proof fn stays_cheapest(
@@ -180,7 +179,6 @@ proof fn stays_cheapest(
 
   block = code.blocks[at]
   holding_saves_one(block.assignments, plan.expression)
-  held_is_safe(code, loops, plan, rival, at)
   if after_all(block.assignments, values) is some(end) and next_block(block.exit, end) is some(to) {
     lead_is_paid_for(code, loops, plan, rival, at, to)
     stays_cheapest(code, loops, plan, rival, to, end, steps - 1)

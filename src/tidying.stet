@@ -119,8 +119,6 @@ pub fn tidy(blocks: [Block]) -> Tidied {
   spec added = kept.size
   for at, block in blocks {
     invariant positions.size == at and kept.size >= added
-    invariant if at == 0 { kept.size == added } else { positions[0] == added }
-    invariant if needs_start { kept[0].assignments.size == 0 and kept[0].exit == :jump(0) }
     invariant every done in 0..at {
       if is_reached[done] {
         added <= positions[done] < kept.size and kept[positions[done]] == blocks[done]
@@ -142,7 +140,6 @@ pub fn tidy(blocks: [Block]) -> Tidied {
     unreachable,
   }
 
-  prove are_kept(blocks, is_reached, positions, tidied.program.blocks)
   proof whole_runs_alike(blocks, is_reached, positions, tidied)
   proof all_stay_reachable(blocks, is_reached, positions, tidied.program.blocks)
 
@@ -168,7 +165,6 @@ proof fn runs_alike(
   if steps > 0
       and after_all(blocks[at].assignments, values) is some(end)
       and next_block(blocks[at].exit, end) is some(to) {
-    prove blocks[at].exit.leads_to(to)
     runs_alike(blocks, is_reached, positions, kept, to, end, steps - 1, counted)
   }
 }
