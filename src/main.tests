@@ -37,7 +37,8 @@ test "--max-steps limits a run that's picked, and is 100,000 by default" with sc
       path    start -> a -> a -> a -> a -> a -> a
       before  is still running after 7 blocks (see --max-steps)
       """)
-    expect run_command("-", input: "a:\ngoto a").stdout.contains("running after 100,000 blocks")
+    expect run_command("-", input: "a:\ngoto a").stdout
+      .contains("(100,000 blocks in all)\nbefore  is still running after 100,000 blocks")
   })
 }
 
