@@ -29,6 +29,8 @@
 - The nth expression's temporary is `tn`, and the block that splits an edge is `FROM_to_TO`. A name
   that's taken gets `_2`, `_3` and so on.
 - An edge is only split if a calculation goes on it and it leaves a branch.
+- With `--assume-loops-end`, every expression counts as needed in a loop that has no way out and
+  assigns to none of its operands. So a calculation can be inserted before one, and never be reused.
 - The report mentions `--assume-loops-end` under just those expressions that the option would move.
 - A run that stopped at a fault may stop sooner in the new program, and at another fault. Counts
   aren't shown for a run that didn't complete.

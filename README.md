@@ -6,7 +6,7 @@ calculates it on the roads that lack it, as late as it can, and reuses it from a
 prints the analysis tables, the new program, and operation counts from sample runs.
 
     stet build                                     # writes tmp/main
-    tmp/main examples/diamond.txt                  # the whole report, with runs that it picks
+    tmp/main examples/diamond.txt                  # the whole report: examples/diamond.report.txt
     tmp/main examples/loop.txt --run "a=2 b=3 n=10"
     tmp/main examples/killed.txt --program-only
 
@@ -55,28 +55,48 @@ A variable that's read before it's assigned is an input. Numbers have 64 bits, a
 
 For every program and all inputs (src/guarantees.stet), whenever the optimizer gives an answer:
 
+- A sample's "before" run is what your own blocks do, although unreachable ones are left out and
+  `start` may be added. It completes just if they do in the steps that `start` leaves them, and then
+  has the same results and counts.
 - A run that completed before still completes, and returns the same results.
 - That run evaluates no expression more often than it did before.
+- Nor does it evaluate one more often than it would under any other safe placement. A placement
+  calculates the expression on some edges, and reuses it only where every way in supplies it. It's
+  safe if it keeps the next rule.
 - A calculation is never inserted ahead of a path that returns, assigns to an operand or loops for
   ever without needing it. With `--assume-loops-end`, paths that loop for ever are left out.
 - After an assignment to an operand, the value isn't reused until it has been calculated again.
+- An evaluation is replaced by a copy if every path to it already has the value.
 
-The first two are about the interpreter that makes the sample runs, so they cover the counts that it
-takes. An optimizer that changed nothing would meet all four.
+The analysis finds a value available at a block's start just if every path there brings it, and
+needed just if no path from there does without it (`analyze`, in src/analysis.stet).
+
+The proofs begin with the blocks that were read from your text. They end with the new program and
+its runs, before those are printed. They take each operator's arithmetic from the interpreter, and
+say nothing of what the new program does on a run that didn't complete.
 
 ## What's only tested
 
-- That it removes every repeat that it safely can, and places calculations as late as it can. Small
-  random programs are compared with every safe placement.
-- That the "available" and "needed" columns miss nothing. They're compared with a search of the paths.
-- That the optimizer always gives an answer, and what each operator calculates.
-- Reading and printing programs, the tables' text, the options, and the choice of sample runs.
+- That calculations go as late as they can, and only values that are reused are saved. Small random
+  programs are compared with every safe placement.
+- The printed analysis. On random programs, each cell and sentence is compared with a search of the
+  paths and with the new program. The hint about loops is compared with what the option changes.
+- The printed program. It has to read back, and taking back what its comments describe has to give
+  the old one.
+- Reading your text, what each operator calculates, and the printed runs. A second interpreter runs
+  the text and the printed program line by line, and the report has to agree with it.
+- That a run which stopped at a fault still stops at one.
+- That the optimizer always gives an answer, the options, the messages and the choice of sample runs.
+
+It's checked at run time that every jump in a program, old or new, leads to a block other than the
+first.
 
 The report has a row for each block and expression. 3,000 blocks with 1,000 expressions take a few
 seconds, and print 200 MB.
 
 ## The code
 
-src/parser.stet reads a program. analysis, placement and optimizer are the three stages, and flow
-solves their equations. machine runs a program, and listing, tables, samples and sampler make the
-report. meaning, rewriting, simulation and counting are only there for the proofs.
+src/parser.stet reads a program, and tidying drops its unreachable blocks. analysis, placement and
+optimizer are the three stages, and flow solves their equations. machine runs a program, and listing,
+tables, samples and sampler make the report. meaning, routes, availability, anticipation, rewriting,
+simulation, counting and rivals are only there for the proofs.
