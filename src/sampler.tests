@@ -4,10 +4,11 @@ import ./optimizer
 import ./parser
 
 const killed: [u8] = embed "../examples/killed.txt"
+const endless: [u8] = embed "../examples/endless.txt"
 
-fn picked(source: [u8]) -> List<Sample> {
+fn picked(source: [u8], max_steps: MaxSteps = 1000) -> List<Sample> {
   code = parser.parse(source.utf8_lossy()).program
-  pick_samples(code, optimizer.optimize(code, :may_not_end).program, 1000)
+  pick_samples(code, optimizer.optimize(code, :may_not_end).program, max_steps)
 }
 
 test "an input is a variable that some path reads before it's assigned" {
@@ -34,6 +35,14 @@ test "if no run completes, one of them is shown" {
     == [:stopped(:division_by_zero)]
   expect picked("e:\nif c goto e else e").map(sample => sample.before.ending)
     == [:stopped(:out_of_steps)]
+}
+
+test "tries that never end don't hide the runs that complete" {
+  waits = "u:\nif a goto u else v\nv:\nif b goto v else w\nw:\nif c goto w else z\n"
+    + "z:\nx = p + q\ny = p + q\nreturn y"
+  expect picked(waits, max_steps: 100_000).map(sample => sample.before.path) == [[0, 1, 2, 3, 4]]
+  expect picked(endless, max_steps: 2_000_000).map(sample => sample.before.path).sorted()
+    == [[0, 1, 2, 3], [0, 2, 3]]
 }
 
 test "no more than six runs are picked" {
