@@ -82,3 +82,35 @@ test "each run is a real one of both programs, and shows something new" (seed: u
     }
   }
 }
+
+// Each branch tests its own input, so a run either returns soon or never does.
+fn maze(edit rng: random.Rng) -> Program {
+  count = rng.between(1, 5)
+  var source = ""
+  for at in 0..count {
+    (onward, other) = ("b{at + 1}", "b{rng.below(count + 1)}")
+    (yes, no) = if rng.chance(0.5) { (onward, other) } else { (other, onward) }
+    source.add("b{at}:\nif c{at} goto {yes} else {no}\n")
+  }
+
+  parser.parse(source + "b{count}:\nreturn").program
+}
+
+fn completed_paths(code: Program, max_steps: MaxSteps) -> List<List<Int>> {
+  pick_samples(code, optimizer.optimize(code, :may_not_end).program, max_steps)
+    .filter(sample => sample.before.ending is :returned(_))
+    .map(sample => sample.before.path)
+}
+
+test "allowing more steps never loses a road that was shown" (seed: u64) {
+  var rng = random.new(seed)
+  code = maze(edit rng)
+  longer = completed_paths(code, max_steps: if rng.chance(0.5) { 100_000 } else { 2_000_000 })
+  for path in completed_paths(code, max_steps: 20) {
+    for step in 1..path.size {
+      expect longer.size == 6 or any other in longer {
+        any at in 1..other.size { other[at - 1..at + 1] == path[step - 1..step + 1] }
+      }
+    }
+  }
+}
