@@ -2,14 +2,18 @@
 // something new. The same program always gets the same runs.
 import random
 import ./flow { Equation }
+import ./machine
 import ./program { Block, Expression, Program }
 import ./samples { MaxSteps, Sample }
 
 const max_samples = 6
 const max_tries = 300
 
-// The search stops early if its runs are long, as they are in a loop that never ends.
-const step_budget = 2_000_000
+// A round of the search stops early if its runs are long, as they are in a loop that never ends.
+const round_budget = 2_000_000
+
+// Every try can take this many steps within one round's budget.
+const first_limit = 1000
 
 // Says whether the variable's value at this block's start may be read.
 fn is_read_equation(block: Block, name: Str) -> Equation {
@@ -67,29 +71,57 @@ fn Coverage.add(edit self, sample: Sample) -> Bool {
   @edges.size + @savings.size > had
 }
 
-// Returns completed runs. If it finds none, it returns one that shows what goes wrong.
-pub fn pick_samples(original: Program, optimized: Program, max_steps: MaxSteps) -> List<Sample> {
-  names = input_names(original)
-  numbers = numbers_in(original)
-  var rng = random.new(1), coverage = Coverage {}, steps = 0
-  var kept = List<Sample>(), incomplete = List<Sample>()
+// Returns the inputs to try. The first try has no zeros, which make for a dull first example.
+fn tries(code: Program) -> List<Map<Text, Int>> {
+  names = input_names(code)
+  numbers = numbers_in(code)
+  var rng = random.new(1), all = List<Map<Text, Int>>()
   for attempt in 0..if names.is_empty() { 1 } else { max_tries } {
-    // The first try has no zeros, which make for a dull first example.
     var inputs = Map<Text, Int>()
     for name in names {
       inputs[name] = if attempt == 0 { rng.between(2, 9) } else { pick_value(edit rng, numbers) }
     }
 
-    sample = samples.compare(original, optimized, inputs, max_steps)
-    steps += sample.before.path.size
-    if sample.before.ending is :returned(_) {
-      if coverage.add(sample) or kept.is_empty() { kept.push(sample) }
-    } else if incomplete.is_empty() {
-      incomplete.push(sample)
-    }
-
-    if kept.size == max_samples or steps >= step_budget { break }
+    all.push(inputs)
   }
 
-  if kept.is_empty() { incomplete } else { kept }
+  all
+}
+
+// Returns completed runs. If it finds none, it returns one that shows what goes wrong.
+//
+// Each round gives the unfinished tries ten times as many steps as the last did. So tries that
+// never end can't use up the budget before the short ones have had their turn.
+pub fn pick_samples(original: Program, optimized: Program, max_steps: MaxSteps) -> List<Sample> {
+  all_tries = tries(original)
+  var waiting = copy all_tries, limit: Int = min(first_limit, max_steps)
+  var coverage = Coverage {}, kept = List<Sample>()
+  loop {
+    var unfinished = List<Map<Text, Int>>(), steps = 0
+    for inputs in waiting {
+      run = machine.run(original, inputs, limit)
+      match run.ending {
+        :returned(_) => {
+          sample = samples.compare(original, optimized, inputs, max_steps)
+          if coverage.add(sample) or kept.is_empty() { kept.push(sample) }
+          if kept.size == max_samples { return kept }
+        }
+        :stopped(:out_of_steps) => unfinished.push(inputs)
+        :stopped(_) => {}
+      }
+
+      steps += run.path.size
+      if steps >= round_budget { break }
+    }
+
+    if limit == max_steps { break }
+    waiting = unfinished
+    limit = min(10 * limit, max_steps)
+  }
+
+  if kept.is_empty() {
+    [samples.compare(original, optimized, all_tries[0], max_steps)]
+  } else {
+    kept
+  }
 }

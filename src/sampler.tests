@@ -45,6 +45,12 @@ test "tries that never end don't hide the runs that complete" {
     == [[0, 1, 2, 3], [0, 2, 3]]
 }
 
+test "a long run is picked after the short ones, if --max-steps allows it" {
+  source = "e:\nn = 25000\nif c goto l else z\nl:\nn = n - 1\nif n goto l else z\nz:\nreturn"
+  expect picked(source, max_steps: 25_002).map(sample => sample.before.path.size) == [2, 25_002]
+  expect picked(source, max_steps: 25_001).map(sample => sample.before.path.size) == [2]
+}
+
 test "no more than six runs are picked" {
   var source = ""
   for at in 0..9 {

@@ -31,3 +31,9 @@ diamonds 300 300 > wide
 "$PROGRAM" wide > out
 test "$(grep -c "^It's inserted on" out)" = 300
 grep -Eq '^total +600 +300 +300$' out
+
+# The search for sample runs gives up on a loop that never ends. This takes under a second, and
+# would take about a minute if every try got all of its steps.
+printf 'spin:\nif c goto spin else spin\n' > endless
+timeout 30 "$PROGRAM" endless --max-steps 20000000 > out
+grep -q '^before  is still running after 20,000,000 blocks' out
