@@ -57,6 +57,14 @@ test "a block that's left out is mentioned" with scenarios {
   })
 }
 
+test "--run takes a variable that's only in a block that's left out" with scenarios {
+  with_tool(() => {
+    result = run_command("--run a=1,q=2 -", input: "e:\nreturn a\nold:\nreturn q")
+    expect result.stderr == "once: no path reaches old, so it's left out\n"
+    expect result.exit_code == 0 and result.stdout.contains("before  returns 1\n")
+  })
+}
+
 test "a mistake in the program exits with 1, and a missing file with 2" with scenarios {
   with_tool(() => {
     expect run_command("-", input: "a:\ngoto b")
