@@ -153,9 +153,9 @@ test "a run shows what my text and the printed program do by hand" (seed: u64) w
     for _ in 0..5 {
       symbol = symbols[rng.below(symbols.size)]
       source = generated.random_source(edit rng, max_blocks: 10).replace("a / b", "a {symbol} b")
-      variables = parser.parse(source).program.variables()
+      words = source.replace(",", " ").words().list()
       var inputs = generated.random_inputs(edit rng)
-      inputs.retain((name, _) => variables.has(name))
+      inputs.retain((name, _) => words.has(name))
       if not inputs.is_empty() { check_against_hand(source, inputs) }
     }
   })
