@@ -39,5 +39,5 @@
   takes a new edge or saves work on a new expression. If none completes, one that doesn't is shown.
 - The search tries 300 sets of inputs, each for 1,000 steps. Those still running get ten times as
   many, and so on up to `--max-steps`. A round ends after 2,000,000 steps, so it can miss a long run.
-- `--run` refuses a variable that the program doesn't have, or has only in blocks that were left out.
-  It may leave out an input, which stops the run only if it's read.
+- `--run` refuses a variable that's nowhere in the program's text. It may leave out an input, which
+  stops the run only if it's read.

@@ -6,10 +6,10 @@ import ./analysis { Loops }
 import ./listing
 import ./optimizer
 import ./parser
-import ./program { Program }
 import ./sampler
 import ./samples { MaxSteps }
 import ./tables
+import ./tidying { Tidied }
 
 // Removes repeated calculations from a program by lazy code motion, and shows how.
 data Options {
@@ -22,8 +22,9 @@ data Options {
 
 Options is cli.Cli { file as "FILE", runs as "-r --run INPUTS" }
 
-fn report(code: Program, options: Options) -> Text {
-  given_inputs = options.runs.map(run => samples.parse_inputs(run, code))
+fn report(parsed: Tidied, options: Options) -> Text {
+  code = parsed.program
+  given_inputs = options.runs.map(run => samples.parse_inputs(run, parsed.variables))
   loops: Loops = if options.assume_loops_end { :always_end } else { :may_not_end }
   optimized = optimizer.optimize(code, loops)
   new_program = listing.annotated(code, optimized)
@@ -58,9 +59,7 @@ fn main() -> u8 {
 
   for label in parsed.unreachable { Log.line("once: no path reaches {label}, so it's left out") }
 
-  output = report(parsed.program, options) catch bad {
-    return report_error(2, "--run: {bad.message}")
-  }
+  output = report(parsed, options) catch bad { return report_error(2, "--run: {bad.message}") }
 
   io.with_stdout(add => add(output)) catch e {
     return report_error(3, "the output is incomplete: {e.text()}")

@@ -16,7 +16,7 @@ fn plan_moves(code: Program, loops: Loops) -> List<Move> {
   claim rewriting.are_complete(code, result, loops)
 
   expressions = code.expressions()
-  var taken = code.variables(), moves = List<Move>()
+  var taken = program.variables_in(code.blocks), moves = List<Move>()
   for done, expression in expressions {
     invariant moves.size == done and rewriting.are_distinct(moves)
     invariant every name: Text {

@@ -183,14 +183,14 @@ pub fn Program.expressions(self) -> List<Expression> {
   found.keys()
 }
 
-// Returns every variable that the program assigns or reads.
-pub fn Program.variables(self) -> Set<Text> {
+// Returns every variable that the blocks assign or read.
+pub fn variables_in(blocks: [Block]) -> Set<Text> {
   claim every name: Text {
-    if @mentions(name) { result.has(name) }
+    if any block in blocks { block.mentions(name) } { result.has(name) }
   }
 
   var names = Set<Text>()
-  for block in @blocks { block.add_variables_to(edit names) }
+  for block in blocks { block.add_variables_to(edit names) }
 
   names
 }

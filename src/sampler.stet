@@ -28,7 +28,7 @@ fn is_read_equation(block: Block, name: Str) -> Equation {
 
 // Returns the variables that some path reads before it assigns to them.
 fn input_names(code: Program) -> List<Text> {
-  code.variables().keys().sorted().filter(name => {
+  program.variables_in(code.blocks).keys().sorted().filter(name => {
     flow.solve(code.blocks.map(block => is_read_equation(block, name)), start: false)[0]
   })
 }

@@ -13,9 +13,8 @@ pub data BadInputs { message: Text }
 const max_path_shown = 12
 const separators = ascii_set(" ,")
 
-// Reads values such as "a=1 b=-2" or "a=1,b=-2".
-pub fn parse_inputs(text: Str, code: Program) -> Map<Text, Int> {
-  variables = code.variables()
+// Reads values such as "a=1 b=-2" or "a=1,b=-2", for some of these variables.
+pub fn parse_inputs(text: Str, variables: Set<Text>) -> Map<Text, Int> {
   var inputs = Map<Text, Int>()
   for word in text.split_in(separators) {
     if word.is_empty() { continue }

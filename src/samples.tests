@@ -6,9 +6,10 @@ const do_while: [u8] = embed "../examples/loop.txt"
 const endless: [u8] = embed "../examples/endless.txt"
 
 fn rendered(source: [u8], inputs: Str, max_steps: MaxSteps = 1000) -> Text {
-  code = parser.parse(source.utf8_lossy()).program
+  parsed = parser.parse(source.utf8_lossy())
+  code = parsed.program
   optimized = optimizer.optimize(code, :may_not_end).program
-  render(code, [compare(code, optimized, parse_inputs(inputs, code), max_steps)])
+  render(code, [compare(code, optimized, parse_inputs(inputs, parsed.variables), max_steps)])
 }
 
 test "a run shows its path, both results and the counts" {

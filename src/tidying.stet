@@ -3,8 +3,16 @@ import ./meaning { after_all, count_from, next_block, results_from }
 import ./program { Block, Exit, Expression, Program }
 import ./routes { Trail, are_all_reachable, is_reachable, is_route_to }
 
-// `unreachable` has the labels of the blocks that were left out, since no path leads to them.
-pub data Tidied { program: Program, has_added_start: Bool, unreachable: List<Text> }
+pub data Tidied {
+  program: Program,
+  has_added_start: Bool,
+
+  // The labels of the blocks that were left out, since no path leads to them.
+  unreachable: List<Text>,
+
+  // Every variable that the student wrote, even in those blocks.
+  variables: Set<Text>,
+}
 
 pub spec fn Tidied.added_steps(self) -> Int {
   if @has_added_start { 1 } else { 0 }
@@ -119,6 +127,7 @@ pub fn tidy(blocks: [Block]) -> Tidied {
   spec added = kept.size
   for at, block in blocks {
     invariant positions.size == at and kept.size >= added
+    invariant if at == 0 { kept.size == added } else { positions[0] == added }
     invariant every done in 0..at {
       if is_reached[done] {
         added <= positions[done] < kept.size and kept[positions[done]] == blocks[done]
@@ -138,6 +147,7 @@ pub fn tidy(blocks: [Block]) -> Tidied {
     program: Program { blocks: new_blocks },
     has_added_start: needs_start,
     unreachable,
+    variables: program.variables_in(blocks),
   }
 
   proof whole_runs_alike(blocks, is_reached, positions, tidied)
