@@ -81,6 +81,12 @@ test "the hint promises no reuse where a textbook only feeds a loop with no way 
   expect rendered(source).ends_with("With --assume-loops-end, it's placed differently.\n")
 }
 
+test "the legend says so if endless paths are left out of what's needed" {
+  caveat = "Loops are assumed to end, so \"needed\" ignores any path that goes round for ever.\n"
+  expect rendered(endless, :always_end).contains(caveat)
+  expect not rendered(endless).contains(caveat)
+}
+
 // Returns what's printed about each expression, below its heading.
 fn sections(code: Program, loops: Loops) -> List<Text> {
   text = render(code, optimizer.optimize(code, loops), loops)
