@@ -207,8 +207,8 @@ fn expected_lines(code: Program, optimized: Optimized, loops: Loops) -> List<Tex
 }
 
 // Leaves out the legend, the layout and the hint about loops, which tables.tests checks.
-fn printed_lines(code: Program, optimized: Optimized, loops: Loops) -> List<Text> {
-  lines = tables.render(code, optimized, loops).lines().map(line => line.words().list().join(" "))
+fn printed_lines(report: Str) -> List<Text> {
+  lines = report.lines().map(line => line.words().list().join(" "))
   first = lines.find_where(line => line.starts_with("---")) else lines.size
   lines[first..].filter(line => not line.is_empty() and not line.starts_with("A loop that"))
 }
@@ -216,6 +216,15 @@ fn printed_lines(code: Program, optimized: Optimized, loops: Loops) -> List<Text
 test "the tables and their sentences say what the legend promises" (seed: u64, loops: Loops) {
   for code in generated.programs(seed, count: 5, max_blocks: 7) {
     optimized = optimizer.optimize(code, loops)
-    expect printed_lines(code, optimized, loops) == expected_lines(code, optimized, loops)
+    report = tables.render(code, optimized, loops)
+
+    // A reader has only the report to say which paths count.
+    told: Loops = if report.contains("Loops are assumed to end") {
+      :always_end
+    } else {
+      :may_not_end
+    }
+
+    expect printed_lines(report) == expected_lines(code, optimized, told)
   }
 }
