@@ -137,6 +137,10 @@ fn hint_about_loops(code: Program, plan: Plan) -> Text {
 pub fn render(code: Program, optimized: Optimized, loops: Loops) -> Text {
   if optimized.moves.is_empty() { return "The program has no expressions.\n" }
   var text: Text = legend
+  if loops is :always_end {
+    text.add("Loops are assumed to end, so \"needed\" ignores any path that goes round for ever.\n")
+  }
+
   for move in optimized.moves {
     text.add("\n--- {listing.expression(move.plan.expression)} ---\n\n")
     text.add(block_table(code, move.plan) + "\n")
