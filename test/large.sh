@@ -37,3 +37,14 @@ grep -Eq '^total +600 +300 +300$' out
 printf 'spin:\nif c goto spin else spin\n' > endless
 timeout 30 "$PROGRAM" endless --max-steps 20000000 > out
 grep -q '^before  is still running after 20,000,000 blocks' out
+
+# A chain of 200,000 blocks that are written in no order. This takes about a second.
+awk -v count=200000 'BEGIN {
+  for (i = 0; i < count; i++) {
+    at = i * 123457 % count
+    printf "b%d:\ngoto b%d\n", at, at + 1
+  }
+  printf "b%d:\nx = a + b\nreturn x\n", count
+}' > scattered
+timeout 30 "$PROGRAM" scattered --max-steps 9 > out
+grep -q '^It stays where it is' out
