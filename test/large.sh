@@ -38,13 +38,30 @@ printf 'spin:\nif c goto spin else spin\n' > endless
 timeout 30 "$PROGRAM" endless --max-steps 20000000 > out
 grep -q '^before  is still running after 20,000,000 blocks' out
 
-# A chain of 200,000 blocks that are written in no order. This takes about a second.
-awk -v count=200000 'BEGIN {
-  for (i = 0; i < count; i++) {
-    at = i * 123457 % count
-    printf "b%d:\ngoto b%d\n", at, at + 1
-  }
-  printf "b%d:\nx = a + b\nreturn x\n", count
-}' > scattered
-timeout 30 "$PROGRAM" scattered --max-steps 9 > out
-grep -q '^It stays where it is' out
+# Writes a chain of 200,000 blocks, listed by strides of $1. The first does $2, and the last $3.
+chain() {
+  awk -v count=200000 -v stride="$1" -v first="$2" -v last="$3" 'BEGIN {
+    printf "entry:\n%s\ngoto b0\n", first
+    for (i = 0; i < count; i++) {
+      at = i * stride % count
+      printf "b%d:\ngoto b%d\n", at, at + 1
+    }
+    printf "b%d:\n%s\nreturn x\n", count, last
+  }' > chain
+}
+
+# Blocks may be written forward, backward or in no order, whichever way the facts flow along them.
+# Each of these takes about a second.
+for stride in 1 199999 123457; do
+  chain "$stride" "" "x = a + b"
+  timeout 30 "$PROGRAM" chain --max-steps 9 > out
+  grep -q '^It stays where it is' out
+
+  chain "$stride" "x = a + b" ""
+  timeout 30 "$PROGRAM" chain --max-steps 9 > out
+  grep -q '^It stays where it is' out
+
+  chain "$stride" "x = a + b" "y = a + b"
+  timeout 30 "$PROGRAM" chain --max-steps 9 > out
+  grep -q "^It's reused in b200000, from t1" out
+done
