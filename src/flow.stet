@@ -44,6 +44,28 @@ fn Equation.value(self, values: [Bool]) -> Bool {
   }
 }
 
+fn Equation.inputs(self) -> [Int] {
+  match self {
+    :given(_) => []
+    :all_of(others) | :some_of(others) => others
+  }
+}
+
+// Returns, for each unknown, those whose equations list it.
+fn readers_of(equations: [Equation]) -> List<List<Int>> {
+  claim result.size == equations.size
+  claim every at, equation in equations {
+    every input in equation.inputs() { 0 <= input < result.size and result[input].has(at) }
+  }
+
+  var readers = List.filled(equations.size, List<Int>())
+  for at, equation in equations {
+    for input in equation.inputs() { readers[input].push(at) }
+  }
+
+  readers
+}
+
 // Unknowns that depend only on each other, round a loop, could all be true or all be false. They
 // get `start`, so true gives the greatest solution and false the least.
 pub fn solve(equations: [Equation], start: Bool) -> List<Bool> {
@@ -61,27 +83,22 @@ pub fn solve(equations: [Equation], start: Bool) -> List<Bool> {
     }
   }
 
-  var values = List.filled(equations.size, start), is_forward = true
+  // An unknown leaves `start` at most once, and only then are its readers looked at again. So the
+  // work doesn't depend on the order of the equations.
+  readers = readers_of(equations)
+  var values = List.filled(equations.size, start)
+  var waiting = List.filled_by(equations.size, at => at)
   loop {
-    // Sweeping each way in turn makes few sweeps enough, whichever way the facts flow.
-    var has_changed = false
-    for step in 0..equations.size {
-      invariant has_changed or every i, equation in equations {
-        if (if is_forward { i < step } else { i >= equations.size - step }) {
-          values[i] == right_side(equation, values)
-        }
-      }
-
-      at = if is_forward { step } else { equations.size - 1 - step }
-      value = equations[at].value(values)
-      if value != values[at] {
-        values[at] = value
-        has_changed = true
-      }
+    invariant values.size == equations.size
+    invariant every at, equation in equations {
+      values[at] == right_side(equation, values) or (values[at] == start and waiting.has(at))
     }
 
-    if not has_changed { return values }
-    is_forward = not is_forward
+    at = waiting.pop() else return values
+    if values[at] == start and equations[at].value(values) != start {
+      values[at] = not start
+      waiting.extend(readers[at])
+    }
   }
 }
 
