@@ -5,7 +5,7 @@ import ./machine
 import ./meaning
 import ./optimizer { Move, optimize }
 import ./parser
-import ./program { Expression, Program }
+import ./program { Assignment, Expression, Program }
 import ./rewriting { inserted, is_inserted, is_known, replaced }
 import ./rivals { Rival }
 import ./routes { are_all_reachable }
@@ -97,11 +97,21 @@ pub proof fn nothing_needless_is_inserted(
   }
 }
 
+// One of these assigns to an operand, and none after it evaluates the expression. This doesn't use
+// the optimizer's own idea of a kill, so that can't be given an exception.
+spec fn ends_stale(assignments: [Assignment], expression: Expression) -> Bool {
+  last = assignments.last() else return false
+  (expression.left is :variable(left) and left == last.target)
+    or (expression.right is :variable(right) and right == last.target)
+    or (not last.evaluates(expression)
+      and ends_stale(assignments[..assignments.size - 1], expression))
+}
+
 // After its first block assigns to an operand, nothing on this path calculates the expression anew.
 spec fn is_stale_along(code: Program, move: Move, path: [Int]) -> Bool {
   path.size >= 2
     and (every at in path { 0 <= at < code.blocks.size })
-    and last_of(code.blocks[path[0]].assignments, move.plan.expression) == :kill
+    and ends_stale(code.blocks[path[0]].assignments, move.plan.expression)
     and (every step in 1..path.size - 1 {
       last_of(code.blocks[path[step]].assignments, move.plan.expression) != :evaluation
     })
@@ -111,22 +121,57 @@ spec fn is_stale_along(code: Program, move: Move, path: [Int]) -> Bool {
     }
 }
 
-// Assigning to an operand ends the reuse of an earlier value, however many blocks later that would
-// be. An evaluation is only replaced where `is_known` is true, which it also isn't after a kill in
-// the same block.
-pub proof fn a_kill_ends_reuse(code: Program, loops: Loops, path: [Int]) {
+// The same is true after `earlier`, which begins block `at`. Either the operand was assigned there,
+// or the path ends at that block.
+spec fn is_stale_after(
+  code: Program,
+  move: Move,
+  path: [Int],
+  at: Int,
+  earlier: [Assignment],
+) -> Bool {
+  ends_stale(earlier, move.plan.expression)
+    or (is_stale_along(code, move, path)
+      and path.last() == at
+      and last_of(earlier, move.plan.expression) != :evaluation)
+}
+
+// Assigning to an operand ends the reuse of an earlier value. The next evaluation is still one in
+// the new program, whether it's in the same block or any number of blocks later.
+pub proof fn a_kill_ends_reuse(code: Program, loops: Loops, path: [Int], at: Int, index: Int) {
+  require 0 <= at < code.blocks.size
+
+  spec assignments = code.blocks[at].assignments
+
+  require 0 <= index < assignments.size
+
   claim if optimize(code, loops) returns optimized {
     every move in optimized.moves {
-      if is_stale_along(code, move, path) { not is_known(move, path[path.size - 1], []) }
+      if assignments[index].evaluates(move.plan.expression)
+          and is_stale_after(code, move, path, at, assignments[..index]) {
+        replaced(optimized.moves, at, assignments, index) is [first, ..]
+          and first.evaluates(move.plan.expression)
+      }
     }
   }
 
   if optimize(code, loops) returns optimized {
     prove every move in optimized.moves {
-      if is_stale_along(code, move, path) { not is_known(move, path[path.size - 1], []) }
+      if is_stale_after(code, move, path, at, assignments[..index]) {
+        not is_known(move, at, assignments[..index])
+      }
     } by {
-      stays_unknown(code, move, path, path.size - 1)
+      stale_is_killed(assignments[..index], move.plan.expression)
+      if is_stale_along(code, move, path) { stays_unknown(code, move, path, path.size - 1) }
     }
+  }
+}
+
+proof fn stale_is_killed(assignments: [Assignment], expression: Expression) {
+  claim ends_stale(assignments, expression) == (last_of(assignments, expression) == :kill)
+
+  if assignments.size > 0 {
+    stale_is_killed(assignments[..assignments.size - 1], expression)
   }
 }
 
@@ -135,6 +180,7 @@ proof fn stays_unknown(code: Program, move: Move, path: [Int], step: Int) {
   decreases step
   claim not is_known(move, path[step], [])
 
+  stale_is_killed(code.blocks[path[0]].assignments, move.plan.expression)
   if step > 1 { stays_unknown(code, move, path, step - 1) }
   analysis.untouched_both_ways(code.blocks[path[step - 1]].assignments, move.plan.expression)
 }
