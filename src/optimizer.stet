@@ -1,7 +1,7 @@
 // Carries out the plans: moves calculations into temporaries, and splits the edges that need it.
 import ./analysis { Loops, first_event, last_event, passes }
 import ./placement { Plan }
-import ./program { Assignment, Block, Exit, Program }
+import ./program { Assignment, Block, Exit, Program, are_labels_distinct }
 import ./rewriting
 
 // One expression's plan, and the variable that holds its value where the plan needs one.
@@ -93,12 +93,22 @@ fn insertions(moves: [Move], from: Int, to: Int) -> List<Assignment> {
 // The blocks that split edges, and the labels that they can't have.
 type Splits { blocks: List<Block>, labels: Set<Text> }
 
+// Every label so far is on the list, and each of these blocks has one of its own.
+spec fn Splits.are_named_apart(self, code: Program) -> Bool {
+  are_labels_distinct(@blocks)
+    and (every block in code.blocks { @labels.has(block.label) })
+    and every split in @blocks {
+      @labels.has(split.label) and every block in code.blocks { block.label != split.label }
+    }
+}
+
 // Returns where one side of a branch should now go. A calculation can't go before the branch, where
 // the other side would pay for it too, so it gets a block of its own on the edge.
 fn Splits.route(edit self, code: Program, moves: [Move], from: Int, to: Int) -> Int {
   proved require 0 <= to < code.blocks.size
   proved require every move in moves { move.plan.covers(from) and move.plan.covers(to) }
   claim (old @blocks).is_prefix_of(@blocks)
+  claim if (old self).are_named_apart(code) { @are_named_apart(code) }
   claim rewriting.is_route(
     @blocks,
     code.blocks.size,
@@ -118,6 +128,8 @@ fn Splits.route(edit self, code: Program, moves: [Move], from: Int, to: Int) -> 
 fn rewrite_block(code: Program, moves: [Move], at: Int, edit splits: Splits) -> Block {
   proved require every move in moves { move.plan.fits(code.blocks) }
   claim (old splits.blocks).is_prefix_of(splits.blocks)
+  claim if (old splits).are_named_apart(code) { splits.are_named_apart(code) }
+  claim result.label == code.blocks[at].label
   claim rewriting.is_rewritten_block(code, moves, at, result, splits.blocks)
 
   block = code.blocks[at]
@@ -141,11 +153,13 @@ fn rewrite_block(code: Program, moves: [Move], at: Int, edit splits: Splits) -> 
 fn rewrite(code: Program, moves: [Move]) -> Program {
   proved require every move in moves { move.plan.fits(code.blocks) }
   claim rewriting.is_rewrite(code, moves, result.blocks)
+  claim if are_labels_distinct(code.blocks) { are_labels_distinct(result.blocks) }
 
   var blocks = List<Block>()
   var splits = Splits { blocks: [], labels: Set.of(code.blocks.map(block => block.label)) }
   for at in 0..code.blocks.size {
-    invariant blocks.size == at
+    invariant blocks.size == at and splits.are_named_apart(code)
+    invariant every done, block in blocks { block.label == code.blocks[done].label }
     invariant every done, block in blocks {
       rewriting.is_rewritten_block(code, moves, done, block, splits.blocks)
     }
@@ -161,6 +175,7 @@ pub fn optimize(code: Program, loops: Loops) -> Optimized {
   claim rewriting.is_rewrite(code, result.moves, result.program.blocks)
   claim every move in result.moves { move.plan.is_never_wasted(code.blocks, loops) }
   claim rewriting.are_complete(code, result.moves, loops)
+  claim if are_labels_distinct(code.blocks) { are_labels_distinct(result.program.blocks) }
 
   moves = plan_moves(code, loops)
   Optimized { program: rewrite(code, moves), moves }

@@ -33,6 +33,13 @@ test "a new name never takes one of the program's" {
       + "j:; y = t1_3; return t1_2; e_to_j_2:; t1_3 = a + b; goto j"
 }
 
+test "two edges that would give their blocks the same name don't" {
+  source = "a:; if p goto a_to_b else b_to_c; a_to_b:; b = 1; if q goto l else c; "
+    + "l:; x = a + b; if r goto b_to_c else c; b_to_c:; y = a + b; return; c:; z = a + b; return"
+  expect optimized(source)
+    .ends_with("a_to_b_to_c:; t1 = a + b; goto b_to_c; a_to_b_to_c_2:; t1 = a + b; goto c")
+}
+
 test "a branch with one target splits its edge once" {
   expect optimized("e:; if c goto l else l; l:; x = a + b; if x goto l else z; z:; return")
     == "e:; if c goto e_to_l else e_to_l; l:; x = t1; if x goto l else z; z:; return; "

@@ -131,6 +131,8 @@ fn split_at_labels(source: Str) -> List<Section> {
 }
 
 fn Section.block(take self, positions: Map<Text, Int>) -> Block {
+  claim if succeeds { result.label == old @label }
+
   var assignments = List<Assignment>(), exit: Exit? = none
   for edit line in @lines {
     if exit is not none {
@@ -152,6 +154,8 @@ fn Section.block(take self, positions: Map<Text, Int>) -> Block {
 
 // Returns the blocks just as they're written.
 pub fn read_blocks(source: Str) -> List<Block> {
+  claim if succeeds { program.are_labels_distinct(result) }
+
   sections = split_at_labels(source.trim_prefix("\u{feff}"))
   if sections.is_empty() {
     fail Mistake { line: 1, message: "the program has no blocks" }
@@ -159,6 +163,8 @@ pub fn read_blocks(source: Str) -> List<Block> {
 
   var positions = Map<Text, Int>()
   for at, section in sections {
+    invariant every done in 0..at { positions.get(sections[done].label) == done }
+
     if positions.put(section.label, at) is not none {
       fail Mistake { line: section.line_number, message: "'{section.label}' labels two blocks" }
     }
@@ -170,6 +176,7 @@ pub fn read_blocks(source: Str) -> List<Block> {
 pub fn parse(source: Str) -> Tidied {
   claim if succeeds and read_blocks(source) returns written { result.runs_as(written) }
   claim if succeeds { routes.are_all_reachable(result.program.blocks) }
+  claim if succeeds { program.are_labels_distinct(result.program.blocks) }
 
   tidying.tidy(read_blocks(source))
 }

@@ -131,6 +131,13 @@ pub fn Program.predecessors(self) -> List<List<Int>> {
   sources
 }
 
+// A printed jump names its target by its label, so no two blocks may share one.
+pub spec fn are_labels_distinct(blocks: [Block]) -> Bool {
+  every i, one in blocks {
+    every j, other in blocks { i == j or one.label != other.label }
+  }
+}
+
 pub spec fn Assignment.mentions(self, name: Text) -> Bool { @target == name or @value.reads(name) }
 
 pub spec fn Exit.mentions(self, name: Text) -> Bool {

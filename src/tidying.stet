@@ -1,6 +1,6 @@
 // Turns the blocks that a student wrote into a program that the analysis can work on.
 import ./meaning { after_all, count_from, next_block, results_from }
-import ./program { Block, Exit, Expression, Program }
+import ./program { Block, Exit, Expression, Program, are_labels_distinct }
 import ./routes { Trail, are_all_reachable, is_reachable, is_route_to }
 
 pub data Tidied {
@@ -115,6 +115,7 @@ spec fn are_kept(blocks: [Block], is_reached: [Bool], positions: [Int], kept: [B
 pub fn tidy(blocks: [Block]) -> Tidied {
   claim result.runs_as(blocks)
   claim are_all_reachable(result.program.blocks)
+  claim if are_labels_distinct(blocks) { are_labels_distinct(result.program.blocks) }
 
   is_reached = reached(blocks)
   needs_start = any at, block in blocks { is_reached[at] and block.exit.successors().has(0) }
@@ -136,6 +137,12 @@ pub fn tidy(blocks: [Block]) -> Tidied {
 
     invariant every new in added..kept.size {
       any done in 0..at { is_reached[done] and positions[done] == new }
+    }
+
+    invariant if are_labels_distinct(blocks) {
+      are_labels_distinct(kept) and every earlier in kept {
+        every later in at..blocks.size { earlier.label != blocks[later].label }
+      }
     }
 
     positions.push(kept.size)
