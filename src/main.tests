@@ -104,6 +104,27 @@ test "--assume-loops-end moves a division above a loop that may not end" with sc
   })
 }
 
+test "--program-only prints the report's new program, with either view of loops" with scenarios {
+  option = each("", "--assume-loops-end ")
+  with_tool(() => {
+    alone = run_command("{option}--program-only -", input: endless).stdout
+    expect alone.contains("# inserted") == not option.is_empty()
+    expect run_command("{option}--max-steps 9 -", input: endless).stdout
+      .contains("\nNEW PROGRAM\n\n{alone}\nSAMPLE RUNS\n")
+  })
+}
+
+test "giving the picked inputs with --run prints the same report" with scenarios {
+  options = "{each("", "--assume-loops-end ")}--max-steps 9"
+  with_tool(() => {
+    picked = run_command("{options} -", input: endless).stdout
+    headings = picked.lines().filter(line => line.starts_with("--- run "))
+    expect headings.size == 2
+    runs = headings.map(line => "--run {line.words().filter(word => word.has('=')).join(",")}")
+    expect run_command("{options} {runs.join(" ")} -", input: endless).stdout == picked
+  })
+}
+
 const symbols: List<Text> = ["+", "-", "*", "/", "%", "==", "!=", "<", "<=", ">", ">="]
 
 // Returns the lines below the first run's heading, with one space between their words.

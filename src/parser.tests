@@ -29,6 +29,17 @@ test "every operator reads back" {
   expect reprinted(source) == source
 }
 
+test "a branch on a number reads back" {
+  source = "a:\n  if {each(-1, 0, 7)} goto b else c\nb:\n  return\nc:\n  return\n"
+  expect reprinted(source) == source
+}
+
+test "no keyword can be a name" {
+  word = each("if", "goto", "else", "return")
+  expect mistake_in("a:\nx = {word}")
+    == "2: expected a variable or a number, but '{word}' is a keyword"
+}
+
 test "blocks that no path reaches are left out" {
   source = "a:\ngoto c\nb:\ngoto a\nc:\nreturn\nd:\ngoto d"
   expect reprinted(source) == "a:\n  goto c\nc:\n  return\n"

@@ -26,6 +26,11 @@ test "a road that needs one of the program's own numbers is found" {
   expect picked("e:\nc = {comparison}\nif c goto l else r\nl:\nreturn 1\nr:\nreturn 2").size == 2
 }
 
+test "a road that needs a negative input is found" {
+  source = "e:\nzero = 0\nc = n < zero\nif c goto l else r\nl:\nreturn 1\nr:\nreturn 2"
+  expect picked(source).size == 2
+}
+
 test "a program with no inputs or no branches gets one run" {
   expect picked(each("e:\nreturn 1", "e:\nx = a + b\nreturn x")).size == 1
 }
