@@ -89,7 +89,6 @@ pub fn solve(equations: [Equation], start: Bool) -> List<Bool> {
   var values = List.filled(equations.size, start)
   var waiting = List.filled_by(equations.size, at => at)
   loop {
-    invariant values.size == equations.size
     invariant every at, equation in equations {
       values[at] == right_side(equation, values) or (values[at] == start and waiting.has(at))
     }
