@@ -6,6 +6,12 @@
   path that didn't need it. Textbook lazy code motion assumes that every loop ends, so it can move
   `a / b` above a loop that some run never leaves, and that run then divides by zero. We keep the
   spec's word: an endless path counts. `--assume-loops-end` gives the textbook's answer.
+- **May `--assume-loops-end` insert a calculation that nothing uses?** In a loop that has no way out
+  and assigns to none of its operands, the textbook's equations call every expression needed. So one
+  can be inserted before that loop, and never be reused. We keep the textbook's answer, so that it
+  matches one worked by hand. The alternative is to refuse the option for such a program.
+- **Does an added `start` block count as a step?** We show it in a run's path, and it takes one of
+  `--max-steps`, so a run that needs all of them is cut off. The alternative is to hide it from runs.
 - **Who supplies the sample runs?** The student may, with `--run`. Otherwise the command picks some.
 - **What are a run's results?** The values that it returns. A run is *completed* if it returns.
 
@@ -13,7 +19,8 @@
 
 1. A run that completed before still completes, and returns the same results.
 2. No completed run evaluates any expression more often than it did before.
-3. A calculation is never placed on a path that didn't already need it.
+3. A calculation is never placed on a path that didn't already need it. `--assume-loops-end` makes an
+   exception of paths that loop for ever.
 4. Assigning to an operand always ends the reuse of an earlier value.
 5. Every repeat that can safely be removed is removed, and calculations go as late as that allows.
 6. What's printed is true: the tables describe my program, the new program can be read back in,
@@ -21,16 +28,15 @@
 
 ## Other rules
 
-- Two expressions are the same only if they're written the same: `a + b` isn't `b + a`.
+- Two expressions are the same only if they have the same operator and operands, in the same order:
+  `a + b` isn't `b + a`.
 - A block that no path reaches is left out of the tables and the new program, with a note on
   standard error.
-- If a jump leads back to the first block, an empty block called `start` is put before it. A run
-  shows it in its path, and it takes one of `--max-steps`.
+- If a jump leads back to the first block, an empty block called `start` is put before it.
 - The nth expression's temporary is `tn`, and the block that splits an edge is `FROM_to_TO`. A name
-  that's taken gets `_2`, `_3` and so on.
+  that's taken gets `_2`, `_3` and so on. A name that's only in blocks that were left out isn't taken.
 - An edge is only split if a calculation goes on it and it leaves a branch.
-- With `--assume-loops-end`, every expression counts as needed in a loop that has no way out and
-  assigns to none of its operands. So a calculation can be inserted before one, and never be reused.
+- With `--assume-loops-end`, the legend says that endless paths are ignored.
 - The report mentions `--assume-loops-end` under just those expressions that the option would move.
 - A run that stopped at a fault may stop sooner in the new program, and at another fault. Counts
   aren't shown for a run that didn't complete.

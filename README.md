@@ -33,7 +33,7 @@ In examples/diamond.txt, `a + b` is known on one road into `join` and missing on
 | `--assume-loops-end` | Gives a textbook's answer, which may move a calculation above a loop that never ends. Try it on examples/endless.txt. |
 
 It exits with 1 for a mistake in the program, 2 for a bad option or a file that can't be read, and 3
-if it can't write its output.
+if it can't write its output. A closed pipe ends it quietly, with 141.
 
 ## Writing a program
 
@@ -65,8 +65,10 @@ For every program and all inputs (src/guarantees.stet), whenever the optimizer g
   safe if it keeps the next rule.
 - A calculation is never inserted ahead of a path that returns, assigns to an operand or loops for
   ever without needing it. With `--assume-loops-end`, paths that loop for ever are left out.
-- After an assignment to an operand, the value isn't reused until it has been calculated again.
+- After an assignment to an operand, the value isn't reused until it has been calculated again,
+  in that block or any later one.
 - An evaluation is replaced by a copy if every path to it already has the value.
+- No two blocks share a label, in the old program or the new one.
 
 The analysis finds a value available at a block's start just if every path there brings it, and
 needed just if no path from there does without it (`analyze`, in src/analysis.stet).
@@ -92,7 +94,9 @@ It's checked at run time that every jump in a program, old or new, leads to a bl
 first.
 
 The report has a row for each block and expression. 3,000 blocks with 1,000 expressions take a few
-seconds, and print 200 MB.
+seconds, and print 200 MB. A run remembers its path, so the largest `--max-steps` can take 1.5 GB. The
+search for sample runs is limited by blocks and not by lines, so an endless loop of 200 assignments
+holds it up for about ten seconds, which a lower `--max-steps` or a `--run` avoids.
 
 ## The code
 
