@@ -2,41 +2,40 @@
 
 ## Open questions about the spec
 
-- **Is going round a loop for ever a path?** The spec says that a calculation is never placed on a
-  path that didn't need it. Textbook lazy code motion assumes that every loop ends, so it can move
-  `a / b` above a loop that some run never leaves, and that run then divides by zero. We keep the
-  spec's word: an endless path counts. `--assume-loops-end` gives the textbook's answer.
-- **May `--assume-loops-end` insert a calculation that nothing uses?** In a loop that has no way out
-  and assigns to none of its operands, the textbook's equations call every expression needed. So one
-  can be inserted before that loop, and never be reused. We keep the textbook's answer, so that it
-  matches one worked by hand. The alternative is to refuse the option for such a program.
-- **Does an added `start` block count as a step?** We show it in a run's path, and it takes one of
-  `--max-steps`, so a run that needs all of them is cut off. The alternative is to hide it from runs.
-- **Who supplies the sample runs?** The student may, with `--run`. Otherwise the command picks some.
-- **What are a run's results?** The values that it returns. A run is *completed* if it returns.
+None. The owner has kept the answers that were given, which are now among the rules below.
 
 ## Rules that must always hold
 
 1. A run that completed before still completes, and returns the same results.
 2. No completed run evaluates any expression more often than it did before.
-3. A calculation is never placed on a path that didn't already need it. `--assume-loops-end` makes an
-   exception of paths that loop for ever.
+3. A calculation is never placed on a path that didn't already need it, so skipping a loop calculates
+   nothing that only its body needs. Going round a loop for ever is a path, but `--assume-loops-end`
+   makes an exception of those.
 4. Assigning to an operand always ends the reuse of an earlier value.
 5. Every repeat that can safely be removed is removed, and calculations go as late as that allows.
-6. What's printed is true: the tables describe my program, the new program can be read back in,
-   and the counts come from really running both. The "before" run is what my own text does.
+6. What's printed is true: the tables describe my program (the rotated one, with `--rotate-loops`),
+   the new program can be read back in, and the counts come from really running both. The "before"
+   run is what my own text does.
+7. Rotating alone changes no run: it does the same assignments in the same order and number of steps,
+   and ends the same way.
+8. With `--rotate-loops`, no completed run evaluates any expression more often than without it, and
+   rules 1 to 6 hold against the program as I wrote it.
 
 ## Other rules
 
+- A run is *completed* if it returns, and its results are the values that it returns.
 - Two expressions are the same only if they have the same operator and operands, in the same order:
   `a + b` isn't `b + a`.
 - A block that no path reaches is left out of the tables and the new program, with a note on
   standard error.
-- If a jump leads back to the first block, an empty block called `start` is put before it.
+- If a jump leads back to the first block, an empty block called `start` is put before it. It's shown
+  in a run's path, and takes one of `--max-steps`.
 - The nth expression's temporary is `tn`, and the block that splits an edge is `FROM_to_TO`. A name
   that's taken gets `_2`, `_3` and so on. A name that's only in blocks that were left out isn't taken.
 - An edge is only split if a calculation goes on it and it leaves a branch.
 - With `--assume-loops-end`, the legend says that endless paths are ignored.
+- That option gives the textbook's answer even where nothing uses it. A loop with no way out needs
+  every expression that it doesn't kill, so one can be inserted before it and never be reused.
 - The report mentions `--assume-loops-end` under just those expressions that the option would move.
 - A run that stopped at a fault may stop sooner in the new program, and at another fault. Counts
   aren't shown for a run that didn't complete.
@@ -47,3 +46,20 @@
   many, and so on up to `--max-steps`. A round ends after 2,000,000 steps, so it can miss a long run.
 - `--run` refuses a variable that's nowhere in the program's text. It may leave out an input, which
   stops the run only if it's read.
+
+## Rotating loops
+
+- Loops are found once, after unreachable blocks are left out and any `start` is added. A jump is a
+  *back jump* if every path from the start to it passes through its target, which is then a *head*.
+  Its loop is the head, and every block that can reach one of its back jumps without passing through it.
+- A block *tests* a loop if it ends in a branch with one target outside the loop, and the other inside
+  and not the head. A loop's *test* starts at its head and follows the inside targets, for as long as
+  each block tests the loop and, after the head, has just one way in. Every loop with a test is rotated.
+- Each block of a test gets one copy, `LABEL_again`, or `_2` and so on if that's taken. Every back jump
+  to the head goes to its copy, also from another loop's copies. A copy leads to the next copy of its own
+  test, and its other jumps go where its original's do.
+- The copies are listed in the test's order, after the loop's last written block, an inner loop's first.
+- With `--rotate-loops`, the report opens with `ROTATED PROGRAM`, or there says `No loop has a test to
+  rotate.` In both listings, a copy's label has the comment `# repeats LABEL`. A run's path has my labels.
+- Without it, an expression's analysis ends with a hint just if adding it to the same options would save
+  an evaluation on some path from the start to a `return`. A branch may go either way, even `if 1`.
