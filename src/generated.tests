@@ -79,6 +79,79 @@ pub fn programs(seed: u64, count: Int, max_blocks: Int) -> List<Program> {
   made
 }
 
+// The blocks of a program that's being written, each as its text.
+type Draft { blocks: List<Text> = [], label_count: Int = 0 }
+
+// Some labels are those that a block's copy might want for itself.
+fn Draft.new_label(edit self, edit rng: random.Rng) -> Text {
+  @label_count += 1
+  if rng.chance(0.1) { "b{@label_count - 1}_again" } else { "b{@label_count}" }
+}
+
+fn Draft.add_block(edit self, edit rng: random.Rng, ending: Str, label: Str) {
+  var text = "{label}:\n"
+  for _ in 0..rng.below(3) { text.add("{assignments[rng.below(assignments.size)]}\n") }
+  @blocks.push("{text}{ending}\n")
+}
+
+fn branch(edit rng: random.Rng, one: Str, other: Str) -> Text {
+  (yes, no) = if rng.chance(0.5) { (one, other) } else { (other, one) }
+  "if {conditions[rng.below(conditions.size)]} goto {yes} else {no}"
+}
+
+// Adds up to `size` statements that go on to `next`, and returns the label that they start at.
+// `escapes` are where a `break` or a `continue` could go.
+fn Draft.add_statements(
+  edit self,
+  edit rng: random.Rng,
+  size: Int,
+  next: Text,
+  escapes: List<Text>,
+) -> Text {
+  if size == 0 { return next }
+  inner_size = rng.below(size)
+  rest = @add_statements(edit rng, size - 1 - inner_size, next, escapes)
+  label = @new_label(edit rng)
+  ending = if rng.chance(0.6) {
+    var inside = @add_statements(edit rng, inner_size, label, escapes + [label, rest])
+    for _ in 0..rng.between(1, 2) {
+      earlier = @new_label(edit rng)
+      exit = if inside == label { "goto {label}" } else { branch(edit rng, inside, rest) }
+      @add_block(edit rng, exit, earlier)
+      inside = earlier
+    }
+
+    branch(edit rng, inside, rest)
+  } else {
+    other = if rng.chance(0.5) { rest } else { escapes[rng.below(escapes.size)] }
+    branch(edit rng, @add_statements(edit rng, inner_size, rest, escapes), other)
+  }
+
+  @add_block(edit rng, ending, label)
+  label
+}
+
+// Has while loops, in a row and inside each other, and its blocks are written in no order.
+pub fn while_source(edit rng: random.Rng, max_statements: Int) -> Text {
+  var draft = Draft {}
+  draft.add_block(edit rng, "return a, b, x, y, t1", "done")
+  draft.add_block(edit rng, "goto spin", "spin")
+  _ = draft.add_statements(edit rng, rng.between(1, max_statements), "done", ["done", "spin"])
+  first = draft.blocks.pop() else panic("there's a statement")
+  rng.shuffle(edit draft.blocks)
+  first + draft.blocks.join("")
+}
+
+// Returns `count` programs of while loops, and as many of each other kind.
+pub fn programs_with_loops(seed: u64, count: Int) -> List<Program> {
+  var rng = random.new(seed), made = programs(seed, count, max_blocks: 9)
+  for _ in 0..count {
+    made.push(parser.parse(while_source(edit rng, max_statements: 5)).program)
+  }
+
+  made
+}
+
 pub fn random_inputs(edit rng: random.Rng) -> Map<Text, Int> {
   var inputs = Map<Text, Int>()
   for name in ["a", "b", "x", "y", "t1", "i", "p", "q"] {
