@@ -1,4 +1,4 @@
-// A slow model of loops, which follows their definitions word for word and searches the paths.
+// A slow model of loops and their rotation, which follows the definitions word for word.
 import ./paths { targets }
 import ./program { Program }
 
@@ -45,4 +45,42 @@ pub fn test_of(code: Program, head: Int) -> List<Int> {
     blocks.push(at)
     at = next
   }
+}
+
+fn copy_label(code: Program, at: Int) -> Text {
+  wanted = "{code.blocks[at].label}_again"
+
+  // No generated label ends in a number after "_again".
+  if code.blocks.any(block => block.label == wanted) { "{wanted}_2" } else { wanted }
+}
+
+fn target_label(code: Program, from: Int, to: Int) -> Text {
+  is_redirected = is_back_jump(code, from, to) and not test_of(code, to).is_empty()
+  if is_redirected { copy_label(code, to) } else { code.blocks[to].label }
+}
+
+// Returns each label of the rotated program, with the block that it stands for and its targets.
+pub fn rotated(code: Program) -> List<(Text, Int, List<Text>)> {
+  inner_first = heads(code).map(head => (head, members(code, head))).sorted_by(pair => pair.1.size)
+  var rows = List<(Text, Int, List<Text>)>()
+  for at, block in code.blocks {
+    rows.push((block.label, at, targets(block).map(to => target_label(code, at, to))))
+    for (head, inside) in inner_first {
+      if inside.last() != at { continue }
+      copied = test_of(code, head)
+      for index, from in copied {
+        labels = targets(code.blocks[from]).map(to => {
+          if copied.get(index + 1) == to {
+            copy_label(code, to)
+          } else {
+            target_label(code, from, to)
+          }
+        })
+
+        rows.push((copy_label(code, from), from, labels))
+      }
+    }
+  }
+
+  rows
 }
