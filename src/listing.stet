@@ -61,16 +61,26 @@ fn body(code: Program, moves: [Move], block: Block) -> Text {
   text + "  {exit(code, block.exit)}\n"
 }
 
-pub fn plain(code: Program) -> Text {
-  code.blocks.map(block => "{block.label}:\n{body(code, [], block)}").join("")
+fn heading(block: Block, repeated: Text?) -> Text {
+  line("{block.label}:", repeated.map(label => "repeats {label}"))
+}
+
+// `repeats` has the label that a block repeats, by the position of each that's a copy.
+pub fn plain(code: Program, repeats: Map<Int, Text> = Map()) -> Text {
+  var text = ""
+  for at, block in code.blocks {
+    text.add(heading(block, repeats.get(at)) + body(code, [], block))
+  }
+
+  text
 }
 
 // Adds a comment to each change, and puts a block that splits an edge just after its branch.
-pub fn annotated(original: Program, optimized: Optimized) -> Text {
+pub fn annotated(original: Program, optimized: Optimized, repeats: Map<Int, Text> = Map()) -> Text {
   code = optimized.program
   var text = ""
-  for block in code.blocks[..original.blocks.size] {
-    text.add("{block.label}:\n{body(code, optimized.moves, block)}")
+  for at, block in code.blocks[..original.blocks.size] {
+    text.add(heading(block, repeats.get(at)) + body(code, optimized.moves, block))
     for to in block.exit.successors() {
       if to < original.blocks.size { continue }
       text.add(line("{code.blocks[to].label}:", "splits an edge"))

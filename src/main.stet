@@ -6,6 +6,8 @@ import ./analysis { Loops }
 import ./listing
 import ./optimizer
 import ./parser
+import ./program { Program }
+import ./rotation
 import ./sampler
 import ./samples { MaxSteps }
 import ./tables
@@ -17,17 +19,29 @@ data Options {
   runs: List<Text>,  // inputs for a sample run, such as "a=1 b=2"; with none, some are picked
   max_steps: MaxSteps = 100_000,  // give up on a run after this many blocks
   assume_loops_end: Bool,  // move calculations above loops, as textbooks do
+  rotate_loops: Bool,  // first repeat each while loop's test at its bottom
   program_only: Bool,  // print just the new program
 }
 
 Options is cli.Cli { file as "FILE", runs as "-r --run INPUTS" }
 
+fn rotated_section(rotated: Program, repeats: Map<Int, Text>) -> Text {
+  if repeats.is_empty() {
+    return "ROTATED PROGRAM\n\nNo loop has a test to rotate.\n\n"
+  }
+
+  "ROTATED PROGRAM\n\n{listing.plain(rotated, repeats)}\n"
+}
+
 fn report(parsed: Tidied, options: Options) -> Text {
   code = parsed.program
   given_inputs = options.runs.map(run => samples.parse_inputs(run, parsed.variables))
   loops: Loops = if options.assume_loops_end { :always_end } else { :may_not_end }
-  optimized = optimizer.optimize(code, loops)
-  new_program = listing.annotated(code, optimized)
+  rotated = if options.rotate_loops { rotation.rotate(code) } else { none }
+  analyzed = rotated?.program else code
+  repeats = rotated?.repeated_labels(code) else Map()
+  optimized = optimizer.optimize(analyzed, loops)
+  new_program = listing.annotated(analyzed, optimized, repeats)
   if options.program_only { return new_program }
 
   runs = if given_inputs.is_empty() {
@@ -36,7 +50,8 @@ fn report(parsed: Tidied, options: Options) -> Text {
     given_inputs.map(inputs => samples.compare(code, optimized.program, inputs, options.max_steps))
   }
 
-  "ANALYSIS\n\n{tables.render(code, optimized, loops)}"
+  opening = if options.rotate_loops { rotated_section(analyzed, repeats) } else { "" }
+  "{opening}ANALYSIS\n\n{tables.render(analyzed, optimized, loops)}"
     + "\nNEW PROGRAM\n\n{new_program}"
     + "\nSAMPLE RUNS\n{samples.render(code, runs)}"
 }

@@ -7,6 +7,9 @@ import ./generated
 const diamond: [u8] = embed "../examples/diamond.txt"
 const diamond_report: [u8] = embed "../examples/diamond.report.txt"
 const endless: [u8] = embed "../examples/endless.txt"
+const while_loop: [u8] = embed "../examples/while.txt"
+const while_report: [u8] = embed "../examples/while.report.txt"
+const golden = embed "../golden/"
 
 fn with_tool(scene: fn()) {
   scenarios.run(main, autostart: false, () => {
@@ -125,6 +128,46 @@ test "giving the picked inputs with --run prints the same report" with scenarios
   })
 }
 
+test "--rotate-loops gets a division out of a while loop, unless it's skipped" with scenarios {
+  with_tool(() => {
+    expect run_command("--rotate-loops -r a=12,b=4,n=100 -r a=12,b=0,n=0 -", input: while_loop)
+      == CommandResult { exit_code: 0, stdout: while_report.utf8_lossy() }
+  })
+}
+
+fn golden_file(name: Str) -> Text {
+  (golden.first_where(file => file.0 == name) else panic("it's in golden/")).1.utf8_lossy()
+}
+
+// golden/ has each program as NAME.txt, and what's printed for it as NAME.out.
+const golden_options: List<(Text, Text)> = [
+  ("two_tests", "--rotate-loops --program-only"),
+  ("nested", "--rotate-loops --program-only"),
+  ("no_test", "--rotate-loops --run a=1,b=2,p=1,q=1,r=1"),
+  ("inner_spin", "--rotate-loops --assume-loops-end --program-only"),
+  (
+    "test_last",
+    "--rotate-loops --max-steps 9 -r a=2,b=3,n=4,p=0 -r a=2,b=3,n=3,p=1 -r a=2,b=3,n=4,p=1",
+  ),
+]
+
+test "the whole output, for loops of each shape" with scenarios {
+  (name, options) = each(golden_options)
+  with_tool(() => {
+    expect run_command("{options} -", input: golden_file("{name}.txt"))
+      == CommandResult { exit_code: 0, stdout: golden_file("{name}.out") }
+  })
+}
+
+test "with --rotate-loops, the runs that are picked are of my own program" with scenarios {
+  with_tool(() => {
+    runs = run_command("--rotate-loops -", input: while_loop).stdout.split_text("SAMPLE RUNS")[1]
+    expect runs.contains("entry -> head -> body -> head -> ") and not runs.contains("_again")
+    expect runs.lines()
+      .any(line => line.words().list() is ["a", "/", "b", _, "1", saved] and saved != "0")
+  })
+}
+
 const symbols: List<Text> = ["+", "-", "*", "/", "%", "==", "!=", "<", "<=", ">", ">="]
 
 // Returns the lines below the first run's heading, with one space between their words.
@@ -145,9 +188,9 @@ fn count_rows(before: Outcome, after: Outcome) -> List<Text> {
 }
 
 // Runs the command, and then the student's text and the printed program by hand.
-fn check_against_hand(source: Str, inputs: Map<Text, Int>) {
+fn check_against_hand(source: Str, inputs: Map<Text, Int>, flags: Str = "") {
   option = inputs.map((name, value) => "{name}={value}").join(",")
-  output = run_command("--max-steps 41 --run {option} -", input: source).stdout
+  output = run_command("{flags}--max-steps 41 --run {option} -", input: source).stdout
   new_program = output.split_text("NEW PROGRAM\n")[1].split_text("SAMPLE RUNS\n")[0]
   added: List<Text> = if new_program.starts_with("\nstart:") { ["start"] } else { [] }
   before = by_hand.run(source, inputs, 41 - added.size)
@@ -178,6 +221,19 @@ test "a run shows what my text and the printed program do by hand" (seed: u64) w
       var inputs = generated.random_inputs(edit rng)
       inputs.retain((name, _) => words.has(name))
       if not inputs.is_empty() { check_against_hand(source, inputs) }
+    }
+  })
+}
+
+test "so does a run with --rotate-loops" (seed: u64) with scenarios {
+  with_tool(() => {
+    var rng = random.new(seed)
+    for flags in ["--rotate-loops ", "--rotate-loops --assume-loops-end "] {
+      source = generated.while_source(edit rng, max_statements: 4)
+      words = source.replace(",", " ").words().list()
+      var inputs = generated.random_inputs(edit rng)
+      inputs.retain((name, _) => words.has(name))
+      if not inputs.is_empty() { check_against_hand(source, inputs, flags) }
     }
   })
 }
