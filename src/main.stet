@@ -6,10 +6,11 @@ import ./analysis { Loops }
 import ./listing
 import ./optimizer
 import ./parser
-import ./program { Program }
+import ./program { Expression, Program }
 import ./rotation
 import ./sampler
 import ./samples { MaxSteps }
+import ./savings
 import ./tables
 import ./tidying { Tidied }
 
@@ -51,7 +52,13 @@ fn report(parsed: Tidied, options: Options) -> Text {
   }
 
   opening = if options.rotate_loops { rotated_section(analyzed, repeats) } else { "" }
-  "{opening}ANALYSIS\n\n{tables.render(analyzed, optimized, loops)}"
+  held_back: Set<Expression> = if options.rotate_loops {
+    Set()
+  } else {
+    savings.from_rotating(code, optimized, loops)
+  }
+
+  "{opening}ANALYSIS\n\n{tables.render(analyzed, optimized, loops, held_back)}"
     + "\nNEW PROGRAM\n\n{new_program}"
     + "\nSAMPLE RUNS\n{samples.render(code, runs)}"
 }

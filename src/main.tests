@@ -141,6 +141,8 @@ fn golden_file(name: Str) -> Text {
 
 // golden/ has each program as NAME.txt, and what's printed for it as NAME.out.
 const golden_options: List<(Text, Text)> = [
+  ("held_back", "--run a=12,b=4,n=100"),
+  ("moved_only", "--run a=2,b=3,n=4"),
   ("two_tests", "--rotate-loops --program-only"),
   ("nested", "--rotate-loops --program-only"),
   ("no_test", "--rotate-loops --run a=1,b=2,p=1,q=1,r=1"),
@@ -156,6 +158,35 @@ test "the whole output, for loops of each shape" with scenarios {
   with_tool(() => {
     expect run_command("{options} -", input: golden_file("{name}.txt"))
       == CommandResult { exit_code: 0, stdout: golden_file("{name}.out") }
+  })
+}
+
+const hint = "A loop's test holds it back. With --rotate-loops, it's evaluated less often.\n"
+
+test "the hint about rotating comes after the one about endless loops" with scenarios {
+  source = "h:\nif n goto w else entry\nw:\nx = a / b\ngoto h\n{endless.utf8_lossy()}"
+  with_tool(() => {
+    expect run_command("--max-steps 9 -", input: source).stdout
+      .contains("With --assume-loops-end, it's reused more.\n{hint}\nNEW PROGRAM")
+  })
+}
+
+test "it isn't given with the option, even if rotating twice would save more" with scenarios {
+  source = "h:\nif p goto i else z\ni:\nif q goto w else z\nw:\nx = a / b\nif r goto i else h\n"
+    + "z:\nreturn"
+  with_tool(() => {
+    output = run_command("--max-steps 9 --rotate-loops -", input: source).stdout
+    expect not output.contains(hint)
+    rotated = output.split_text("\nANALYSIS")[0].trim_prefix("ROTATED PROGRAM")
+    expect run_command("--max-steps 9 -", input: rotated).stdout.contains(hint)
+  })
+}
+
+test "it goes by whether loops are assumed to end" with scenarios {
+  source = golden_file("inner_spin.txt")
+  with_tool(() => {
+    expect not run_command("--max-steps 9 -", input: source).stdout.contains(hint)
+    expect run_command("--max-steps 9 --assume-loops-end -", input: source).stdout.contains(hint)
   })
 }
 

@@ -4,7 +4,7 @@ import ./analysis { Loops }
 import ./listing
 import ./optimizer { Optimized }
 import ./placement { Plan }
-import ./program { Program }
+import ./program { Expression, Program }
 
 const legend = """
   In a block (. means no; "in" is the block's start, and "out" is its end):
@@ -134,7 +134,16 @@ fn hint_about_loops(code: Program, plan: Plan) -> Text {
   "A loop that may never end holds it back. With --assume-loops-end, {change}.\n"
 }
 
-pub fn render(code: Program, optimized: Optimized, loops: Loops) -> Text {
+const hint_about_rotating =
+  "A loop's test holds it back. With --rotate-loops, it's evaluated less often.\n"
+
+// `held_back` has the expressions that adding --rotate-loops would save an evaluation of.
+pub fn render(
+  code: Program,
+  optimized: Optimized,
+  loops: Loops,
+  held_back: Set<Expression> = Set(),
+) -> Text {
   if optimized.moves.is_empty() { return "The program has no expressions.\n" }
   var text: Text = legend
   if loops is :always_end {
@@ -148,6 +157,7 @@ pub fn render(code: Program, optimized: Optimized, loops: Loops) -> Text {
     text.add(partial_redundancies(code, move.plan))
     text.add(decision(code, move.plan, move.temporary))
     if loops is :may_not_end { text.add(hint_about_loops(code, move.plan)) }
+    if held_back.has(move.plan.expression) { text.add(hint_about_rotating) }
   }
 
   text
