@@ -65,3 +65,34 @@ for stride in 1 199999 123457; do
   timeout 30 "$PROGRAM" chain --max-steps 9 > out
   grep -q "^It's reused in b200000, from t1" out
 done
+
+# Writes 10,000 while loops that each go round n times, over 4 expressions. Each goes on to the next.
+awk 'BEGIN {
+  for (i = 0; i < 10000; i++) {
+    printf "top%d:\ni = 0\nb = 2\ngoto head%d\n", i, i
+    printf "head%d:\nc = i < n\nif c goto body%d else top%d\n", i, i, i + 1
+    printf "body%d:\nx = a %s b\ni = i + 1\ngoto head%d\n", i, i % 2 ? "/" : "*", i
+  }
+  printf "top10000:\nreturn x\n"
+}' > whiles
+
+# Each of these takes about a second.
+timeout 30 "$PROGRAM" whiles > out
+test "$(grep -c '^A loop.s test holds it back' out)" = 2
+
+timeout 30 "$PROGRAM" whiles --rotate-loops > out
+test "$(grep -c '# repeats head' out)" = 20000
+
+timeout 30 "$PROGRAM" whiles --rotate-loops --run "a=6 n=3" > out
+grep -Eq '^a / b +15000 +5000 +10000$' out
+
+# 50,000 loops, each inside the last, which all end with the same block. This takes about a second.
+awk 'BEGIN {
+  for (i = 1; i <= 50000; i++) printf "h%d:\nif c goto h%d else h%d\n", i, i + 1, i - 1
+  printf "h50001:\nx = a / b\ngoto h50000\nh0:\nreturn\n"
+}' > nested
+timeout 30 "$PROGRAM" nested --max-steps 9 > out
+grep -q '^A loop.s test holds it back' out
+
+timeout 30 "$PROGRAM" nested --rotate-loops --program-only > out
+test "$(grep -c '# repeats h' out)" = 50000
