@@ -8,9 +8,11 @@ import ./parser
 import ./program { Assignment, Expression, Program }
 import ./rewriting { inserted, is_inserted, is_known, replaced }
 import ./rivals { Rival }
+import ./rotation { rotate }
 import ./routes { are_all_reachable }
 import ./samples { MaxSteps }
 import ./simulation
+import ./unfolding
 
 // A run that completed before still completes, returns the same results, and evaluates no
 // expression more often. It's given twice the steps, since each edge that it takes may have been
@@ -247,5 +249,70 @@ pub proof fn no_safe_placement_is_cheaper(
     } else {
       counting.absent_is_never_counted(code, 0, values, steps, expression)
     }
+  }
+}
+
+// Rotating alone changes no run. It does the same assignments in the same steps, and completes just
+// if it did before, with the same results and counts.
+pub proof fn rotating_changes_no_run(
+  code: Program,
+  inputs: Map<Text, Int>,
+  steps: MaxSteps,
+  expression: Expression,
+) {
+  spec values = SpecMap.of(inputs)
+  claim if rotate(code) returns rotated {
+    meaning.steps_from(rotated.program.blocks, 0, values, steps)
+      == meaning.steps_from(code.blocks, 0, values, steps)
+  }
+
+  claim if rotate(code) returns rotated
+      and machine.run(code, inputs, steps) returns before
+      and machine.run(rotated.program, inputs, steps) returns after {
+    if before.ending is :returned(_) {
+      after.ending == before.ending and after.count(expression) == before.count(expression)
+    } else {
+      after.ending is :stopped(_)
+    }
+  }
+
+  if rotate(code) returns rotated {
+    unfolding.runs_alike(code.blocks, rotated, 0, values, steps, expression)
+  }
+}
+
+// With --rotate-loops too, a sample's new run returns what the student's program does, and
+// evaluates no expression more often. Its "before" run is the same as without the option.
+pub proof fn rotated_runs_are_preserved(
+  code: Program,
+  loops: Loops,
+  inputs: Map<Text, Int>,
+  max_steps: MaxSteps,
+  expression: Expression,
+) {
+  claim if rotate(code) returns rotated
+      and optimize(rotated.program, loops) returns optimized
+      and samples.compare(code, optimized.program, inputs, max_steps) returns sample
+      and sample.before.ending is :returned(_) {
+    sample.after.ending == sample.before.ending
+      and sample.after.count(expression) <= sample.before.count(expression)
+  }
+
+  values = SpecMap.of(inputs)
+  if rotate(code) returns rotated
+      and optimize(rotated.program, loops) returns optimized
+      and meaning.results_from(code.blocks, 0, values, max_steps) is not none {
+    unfolding.runs_alike(code.blocks, rotated, 0, values, max_steps, expression)
+    simulation.runs_alike(
+      rotated.program,
+      optimized.moves,
+      optimized.program.blocks,
+      0,
+      values,
+      values,
+      max_steps,
+      2 * max_steps,
+      expression,
+    )
   }
 }

@@ -68,6 +68,22 @@ pub spec fn results_from(
   results_from(blocks, try next_block(blocks[at].exit, end), end, steps - 1)
 }
 
+// The assignments of each block that the run enters, in turn, whether or not it completes.
+pub spec fn steps_from(
+  blocks: [Block],
+  at: Int,
+  values: SpecMap<Text, Int>,
+  steps: Int,
+) -> [List<Assignment>] {
+  decreases steps
+
+  if steps <= 0 or not 0 <= at < blocks.size { return [] }
+  here = blocks[at].assignments
+  end = after_all(here, values) else return [here]
+  to = next_block(blocks[at].exit, end) else return [here]
+  [here] + steps_from(blocks, to, end, steps - 1)
+}
+
 pub spec fn count_in(assignments: [Assignment], expression: Expression) -> Int {
   assignments.count(assignment => assignment.evaluates(expression))
 }

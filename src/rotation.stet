@@ -1,7 +1,10 @@
 // Rotates loops: repeats each one's test at its bottom, so that the original only guards the way
 // in. A calculation that the body needs can then go on an edge that's taken just once.
 import ./natural_loops { Loop }
-import ./program { Block, Exit, Program }
+import ./program { Block, Exit, Program, are_labels_distinct }
+import ./routes
+import ./tidying
+import ./unfolding
 
 // One of the student's blocks, by its position, or that block's copy.
 pub data Origin { at: Int, is_copy: Bool }
@@ -21,9 +24,17 @@ pub fn Rotated.repeated_labels(self, code: Program) -> Map<Int, Text> {
 
 // Returns the rotated program's blocks, in the order that they're listed.
 fn layout(block_count: Int, loops: [Loop]) -> List<Origin> {
+  claim if block_count > 0 { result.size > 0 and result[0].at == 0 }
+  claim every i, one in result {
+    every j, other in result { i == j or one.is_copy or other.is_copy or one.at != other.at }
+  }
+
   var copied_after = List.filled(block_count, List<Int>()), origins = List<Origin>()
   for each in loops { copied_after[each.last_block].extend(each.test) }
   for at, copied in copied_after {
+    invariant if at == 0 { origins.size == 0 } else { origins.size > 0 and origins[0].at == 0 }
+    invariant every origin in origins { origin.is_copy or origin.at < at }
+
     origins.push(Origin { at, is_copy: false })
     origins.extend(copied.map(original => Origin { at: original, is_copy: true }))
   }
@@ -51,8 +62,30 @@ fn jumps_to_copies(loops: [Loop]) -> Set<(Origin, Int)> {
 }
 
 fn labels_for(code: Program, origins: [Origin]) -> List<Text> {
+  spec are_listed_once = every i, one in origins {
+    every j, other in origins { i == j or one.is_copy or other.is_copy or one.at != other.at }
+  }
+
+  claim result.size == origins.size
+  claim if are_listed_once and are_labels_distinct(code.blocks) {
+    every i, one in result {
+      every j, other in result { i == j or one != other }
+    }
+  }
+
   var taken = Set.of(code.blocks.map(block => block.label)), labels = List<Text>()
-  for origin in origins {
+  for done, origin in origins {
+    invariant labels.size == done
+    invariant every block in code.blocks { taken.has(block.label) }
+    invariant every at, label in labels {
+      taken.has(label)
+        and if origins[at].is_copy {
+          every block in code.blocks { block.label != label }
+        } else {
+          code.blocks.get(origins[at].at) is some(block) and block.label == label
+        }
+    }
+
     own = code.blocks[origin.at].label
     label: Text = if origin.is_copy { program.unused_name("{own}_again", taken) } else { own }
     taken.add(label)
@@ -79,16 +112,26 @@ fn Wiring.exit(self, from: Origin, exit: Exit) -> Exit {
 
 // Some path has to reach every block.
 pub fn rotate(code: Program) -> Rotated {
+  claim unfolding.unfolds(code.blocks, result)
+  claim routes.are_all_reachable(result.program.blocks)
+  claim if are_labels_distinct(code.blocks) { are_labels_distinct(result.program.blocks) }
+
   loops = natural_loops.find(code)
   origins = layout(code.blocks.size, loops)
   labels = labels_for(code, origins)
   var wiring = Wiring { positions: Map(), jumps_to_copies: jumps_to_copies(loops) }
-  for at, origin in origins { wiring.positions[origin] = at }
+  for at, origin in origins {
+    invariant every key, position in wiring.positions { origins.get(position) == key }
+
+    wiring.positions[origin] = at
+  }
 
   blocks = List.filled_by(origins.size, at => {
     block = code.blocks[origins[at].at]
     Block { ..block, label: labels[at], exit: wiring.exit(origins[at], block.exit) }
   })
 
+  // A block that no path reached would hide what's available from the analysis.
+  if tidying.reached(blocks).has(false) { panic("a back jump leads to each test's copies") }
   Rotated { program: Program { blocks }, origins }
 }

@@ -44,7 +44,7 @@ spec fn is_closed(blocks: [Block], is_marked: [Bool]) -> Bool {
 }
 
 // Returns, for each block, whether some path leads to it.
-fn reached(blocks: [Block]) -> List<Bool> {
+pub fn reached(blocks: [Block]) -> List<Bool> {
   claim is_closed(blocks, result)
   claim every at in 0..blocks.size {
     if result[at] { is_reachable(blocks, at) }
