@@ -230,8 +230,10 @@ fn meet(neighbors: [Int], values: [Bool]) -> Bool {
 // Returns the facts for each block.
 pub fn analyze(code: Program, expression: Expression, loops: Loops) -> List<Facts> {
   claim fits(code.blocks, expression, result)
-  claim every path: List<Int> {
-    if does_without(code.blocks, expression, path, loops) { not result[path[0]].needed_in }
+  claim every trail: Trail {
+    if does_without(code.blocks, expression, trail.steps, loops) {
+      not result[trail.steps[0]].needed_in
+    }
   }
 
   claim has_every_need(code.blocks, expression, result, loops)
@@ -255,13 +257,21 @@ pub fn analyze(code: Program, expression: Expression, loops: Loops) -> List<Fact
     needed_out: meet(successors[at], needed_in),
   })
 
-  prove every path: List<Int> {
-    if loops is :may_not_end and does_without(code.blocks, expression, path, loops) {
-      not facts[path[0]].needed_in
+  prove every from in predecessors[0] { not predecessors[0].has(from) }
+  prove fits(code.blocks, expression, facts)
+  prove every trail: Trail {
+    if does_without(code.blocks, expression, trail.steps, loops) {
+      not facts[trail.steps[0]].needed_in
     }
   } by {
-    path_goes_on(code.blocks, expression, path)
-    prove is_cut_off(first, successors, path)
+    if loops is :may_not_end {
+      path_goes_on(code.blocks, expression, trail.steps)
+      group = visited(code.blocks, trail.steps)
+      prove is_cut_off(first, successors, group)
+      prove every at in group { not needed_in[at] }
+    } else {
+      ending_path_needs_nothing(code.blocks, expression, facts, trail.steps, 0)
+    }
   }
 
   prove if are_all_reachable(code.blocks) {
@@ -284,6 +294,31 @@ pub fn analyze(code: Program, expression: Expression, loops: Loops) -> List<Fact
   }
 
   facts
+}
+
+// The blocks that a path enters, which fit in a list however long it is.
+spec fn visited(blocks: [Block], path: [Int]) -> [Int] {
+  claim result.size <= blocks.size
+  claim every at: Int { result.has(at) == (0 <= at < blocks.size and path.has(at)) }
+
+  range_list(0, blocks.size).filter(at => path.has(at))
+}
+
+proof fn ending_path_needs_nothing(
+  blocks: [Block],
+  expression: Expression,
+  facts: [Facts],
+  path: [Int],
+  step: Int,
+) {
+  require fits(blocks, expression, facts), does_without(blocks, expression, path, :always_end)
+  require 0 <= step < path.size
+  decreases path.size - step
+  claim not facts[path[step]].needed_in
+
+  if step + 1 < path.size {
+    ending_path_needs_nothing(blocks, expression, facts, path, step + 1)
+  }
 }
 
 proof fn path_goes_on(blocks: [Block], expression: Expression, path: [Int]) {

@@ -4,7 +4,7 @@ import ./program { Block, Expression, Program }
 import ./routes { Trail }
 
 // A path goes along edges, and none of its blocks begins by evaluating the expression.
-spec fn avoids(blocks: [Block], expression: Expression, path: [Int]) -> Bool {
+pub spec fn avoids(blocks: [Block], expression: Expression, path: [Int]) -> Bool {
   path.size > 0
     and (every at in path {
       0 <= at < blocks.size and first_of(blocks[at].assignments, expression) != :evaluation

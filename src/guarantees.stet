@@ -9,7 +9,7 @@ import ./program { Assignment, Expression, Program }
 import ./rewriting { inserted, is_inserted, is_known, replaced }
 import ./rivals { Rival }
 import ./rotation { rotate }
-import ./routes { are_all_reachable }
+import ./routes { Trail, are_all_reachable }
 import ./samples { MaxSteps }
 import ./simulation
 import ./unfolding
@@ -94,6 +94,8 @@ pub proof fn nothing_needless_is_inserted(
     meaning.count_in(inserted(optimized.moves, from, path[0]), expression) == 0
   }
 
+  trail = Trail { steps: path }
+  prove does_without(code.blocks, expression, trail.steps, loops)
   if optimize(code, loops) returns optimized {
     counting.edge_borrows_once(optimized.moves, from, path[0], expression)
   }
@@ -314,5 +316,69 @@ pub proof fn rotated_runs_are_preserved(
       2 * max_steps,
       expression,
     )
+  }
+}
+
+// With --rotate-loops, a calculation is never placed ahead of one of the student's own paths that
+// didn't need it, such as one that skips a loop.
+pub proof fn rotating_inserts_nothing_needless(
+  code: Program,
+  loops: Loops,
+  expression: Expression,
+  from: Int,
+  to: Int,
+  path: [Int],
+) {
+  require does_without(code.blocks, expression, path, loops)
+  claim if rotate(code) returns rotated
+      and optimize(rotated.program, loops) returns optimized
+      and rotated.program.blocks.get(from) is some(block)
+      and block.exit.leads_to(to)
+      and unfolding.stands_for(rotated.origins, to, path[0]) {
+    meaning.count_in(inserted(optimized.moves, from, to), expression) == 0
+  }
+
+  if rotate(code) returns rotated
+      and optimize(rotated.program, loops) returns optimized
+      and rotated.program.blocks.get(from) is some(block)
+      and block.exit.leads_to(to)
+      and unfolding.stands_for(rotated.origins, to, path[0]) {
+    unfolding.path_is_followed(code.blocks, rotated, expression, loops, path, 0, [to])
+    counting.edge_borrows_once(optimized.moves, from, to, expression)
+  }
+}
+
+// If each of the student's paths to an evaluation has the value, it becomes a copy with the option
+// too, both in its own block and where that's repeated.
+pub proof fn rotating_loses_no_known_value(
+  code: Program,
+  loops: Loops,
+  original: Int,
+  at: Int,
+  index: Int,
+  expression: Expression,
+) {
+  require 0 <= original < code.blocks.size
+
+  spec assignments = code.blocks[original].assignments
+
+  require 0 <= index < assignments.size, assignments[index].evaluates(expression)
+  require passes(
+    last_of(assignments[..index], expression),
+    is_always_brought(code.blocks, expression, original),
+  )
+
+  claim if rotate(code) returns rotated
+      and optimize(rotated.program, loops) returns optimized
+      and unfolding.stands_for(rotated.origins, at, original) {
+    replaced(optimized.moves, at, assignments, index) is [only] and only.value is :operand(_)
+  }
+
+  if rotate(code) returns rotated and unfolding.stands_for(rotated.origins, at, original) {
+    if is_always_brought(code.blocks, expression, original) {
+      unfolding.stays_brought(code.blocks, rotated, expression, at)
+    }
+
+    known_values_are_reused(rotated.program, loops, at, index, expression)
   }
 }

@@ -67,9 +67,9 @@ spec fn Plan.sinks_safely(self, blocks: [Block]) -> Bool {
 // No calculation is inserted ahead of a path that does without it.
 pub spec fn Plan.is_never_wasted(self, blocks: [Block], loops: Loops) -> Bool {
   every from, block in blocks {
-    every path: List<Int> {
-      if analysis.does_without(blocks, @expression, path, loops) and block.exit.leads_to(path[0]) {
-        @covers(from) and @covers(path[0]) and not @inserts(from, path[0])
+    every to in 0..blocks.size {
+      if block.exit.leads_to(to) and analysis.can_do_without(blocks, @expression, to, loops) {
+        @covers(from) and @covers(to) and not @inserts(from, to)
       }
     }
   }
