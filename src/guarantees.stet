@@ -1,5 +1,6 @@
 // What the optimizer is proved to do, for every program and all inputs.
 import ./analysis { Loops, does_without, is_always_brought, last_of, passes }
+import ./carrying
 import ./counting
 import ./machine
 import ./meaning
@@ -380,5 +381,67 @@ pub proof fn rotating_loses_no_known_value(
     }
 
     known_values_are_reused(rotated.program, loops, at, index, expression)
+  }
+}
+
+// With --rotate-loops, no completed run evaluates an expression more often than without it. So no
+// safe placement in the student's own program is cheaper either.
+pub proof fn rotating_never_costs_more(
+  code: Program,
+  loops: Loops,
+  inputs: Map<Text, Int>,
+  steps: MaxSteps,
+  expression: Expression,
+) {
+  claim if optimize(code, loops) returns usual
+      and rotate(code) returns rotated
+      and optimize(rotated.program, loops) returns optimized
+      and machine.run(code, inputs, steps) returns before
+      and machine.run(usual.program, inputs, 2 * steps) returns without
+      and machine.run(optimized.program, inputs, 2 * steps) returns after
+      and before.ending is :returned(_) {
+    after.ending == without.ending and after.count(expression) <= without.count(expression)
+  }
+
+  values = SpecMap.of(inputs)
+  if optimize(code, loops) returns usual
+      and rotate(code) returns rotated
+      and optimize(rotated.program, loops) returns optimized
+      and meaning.results_from(code.blocks, 0, values, steps) is not none {
+    unfolding.runs_alike(code.blocks, rotated, 0, values, steps, expression)
+    simulation.runs_alike(
+      code,
+      usual.moves,
+      usual.program.blocks,
+      0,
+      values,
+      values,
+      steps,
+      2 * steps,
+      expression,
+    )
+    simulation.runs_alike(
+      rotated.program,
+      optimized.moves,
+      optimized.program.blocks,
+      0,
+      values,
+      values,
+      steps,
+      2 * steps,
+      expression,
+    )
+    if usual.moves.first_where(move => move.plan.expression == expression) is some(usual_move) {
+      carrying.it_is_safe(code, loops, usual_move.plan, rotated)
+      carrying.it_costs_the_same(code, usual_move.plan, rotated, 0, values, steps)
+      rival = carrying.carried_over(usual_move.plan, rotated)
+      if optimized.moves.first_where(move => move.plan.expression == expression) is some(move) {
+        rivals.plan_is_cheapest(rotated.program, loops, move.plan, rival, values, steps)
+      } else {
+        counting.absent_is_never_counted(rotated.program, 0, values, steps, expression)
+      }
+    } else {
+      counting.absent_is_never_counted(code, 0, values, steps, expression)
+    }
   }
 }

@@ -97,6 +97,7 @@ pub spec fn count_from(
   expression: Expression,
 ) -> Int {
   decreases steps
+  claim result >= 0
 
   if steps <= 0 or not 0 <= at < blocks.size { return 0 }
   here = count_in(blocks[at].assignments, expression)

@@ -108,7 +108,7 @@ pub proof fn path_is_followed(
 }
 
 // The student's blocks that a path of the rotated program stands for.
-spec fn original_of(origins: [Origin], path: [Int]) -> [Int] {
+pub spec fn original_of(origins: [Origin], path: [Int]) -> [Int] {
   path.map(at => if origins.get(at) is some(origin) { origin.at } else { 0 })
 }
 
