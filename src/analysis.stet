@@ -268,7 +268,6 @@ pub fn analyze(code: Program, expression: Expression, loops: Loops) -> List<Fact
       path_goes_on(code.blocks, expression, trail.steps)
       group = visited(code.blocks, trail.steps)
       prove is_cut_off(first, successors, group)
-      prove every at in group { not needed_in[at] }
     } else {
       ending_path_needs_nothing(code.blocks, expression, facts, trail.steps, 0)
     }

@@ -76,7 +76,6 @@ pub proof fn it_is_safe(code: Program, loops: Loops, plan: Plan, rotated: Rotate
       }
     }
   } by {
-    prove code.blocks[rotated.origins[from].at].exit.leads_to(rotated.origins[to].at)
     path_has_an_original(code, loops, plan, rotated, to)
     analysis.untouched_both_ways(block.assignments, plan.expression)
   }

@@ -380,6 +380,7 @@ pub proof fn rotating_loses_no_known_value(
       unfolding.stays_brought(code.blocks, rotated, expression, at)
     }
 
+    // The rest is the same rule, for the rotated program.
     known_values_are_reused(rotated.program, loops, at, index, expression)
   }
 }

@@ -141,8 +141,6 @@ pub fn plan(code: Program, expression: Expression, loops: Loops) -> Plan {
         planned.is_kept[from]
       }
     }
-  } by {
-    prove successors[from].has(to)
   }
 
   planned

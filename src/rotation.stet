@@ -32,7 +32,6 @@ fn layout(block_count: Int, loops: [Loop]) -> List<Origin> {
   var copied_after = List.filled(block_count, List<Int>()), origins = List<Origin>()
   for each in loops { copied_after[each.last_block].extend(each.test) }
   for at, copied in copied_after {
-    invariant if at == 0 { origins.size == 0 } else { origins.size > 0 and origins[0].at == 0 }
     invariant every origin in origins { origin.is_copy or origin.at < at }
 
     origins.push(Origin { at, is_copy: false })

@@ -101,7 +101,6 @@ pub proof fn path_is_followed(
     to = follower(rotated.origins, exit, path[next])
     prove exit.leads_to(to) and stands_for(rotated.origins, to, path[next])
     prove range_list(0, new_blocks.size)[to] == to
-    prove if loops is :may_not_end { not so_far.has(to) }
     longer = so_far + [to]
     path_is_followed(blocks, rotated, expression, loops, path, next, longer)
   }
