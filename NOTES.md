@@ -47,7 +47,7 @@ None. The owner has kept the answers that were given, which are now among the ru
 - `--run` refuses a variable that's nowhere in the program's text. It may leave out an input, which
   stops the run only if it's read.
 
-## Rotating loops
+### Rotating loops
 
 - Loops are found once, after unreachable blocks are left out and any `start` is added. A jump is a
   *back jump* if every path from the start to it passes through its target, which is then a *head*.

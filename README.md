@@ -9,6 +9,7 @@ prints the analysis tables, the new program, and operation counts from sample ru
     tmp/main examples/diamond.txt                  # the whole report: examples/diamond.report.txt
     tmp/main examples/loop.txt --run "a=2 b=3 n=10"
     tmp/main examples/killed.txt --program-only
+    tmp/main examples/while.txt --rotate-loops
 
 In examples/diamond.txt, `a + b` is known on one road into `join` and missing on the other:
 
@@ -31,6 +32,7 @@ In examples/diamond.txt, `a + b` is known on one road into `join` and missing on
 | `--max-steps N` | Gives up on a run after N blocks (100,000 by default). |
 | `--program-only` | Prints just the new program, which can be read back in. `-` reads standard input. |
 | `--assume-loops-end` | Gives a textbook's answer, which may move a calculation above a loop that never ends. Try it on examples/endless.txt. |
+| `--rotate-loops` | First repeats each `while` loop's test at its bottom, so that calculations can leave the loop. |
 
 It exits with 1 for a mistake in the program, 2 for a bad option or a file that can't be read, and 3
 if it can't write its output. A closed pipe ends it quietly, with 141.
@@ -51,6 +53,42 @@ ending, each on its own line. `#` starts a comment.
 A variable that's read before it's assigned is an input. Numbers have 64 bits, and `/` rounds toward
 0. A run stops without completing if it overflows, divides by zero or reads a variable with no value.
 
+## Getting a calculation out of a while loop
+
+In examples/while.txt, `a / b` never changes, and still it stays in the loop. The body may never run,
+and a run that skips it mustn't divide by zero. `--rotate-loops` repeats the test at the bottom, so
+the first test only guards the way in. The edge from there to the body is taken once, and `a / b` can
+go on it:
+
+    head:                            head:
+      c = i < n                        c = i < n
+      if c goto body else done         if c goto head_to_body else done
+                                     head_to_body:             # splits an edge
+                                       t2 = a / b              # inserted
+                                       goto body
+    body:                            body:
+      x = a / b                        x = t2                  # was a / b
+      i = i + 1                        i = i + 1
+      goto head                        goto head_again
+                                     head_again:               # repeats head
+                                       c = i < n
+                                       if c goto body else done
+
+With `--run "a=12 b=4 n=100"` it's then evaluated once and not 100 times, and with
+`--run "a=12 b=0 n=0"` not at all. examples/while.report.txt is the report for those two runs. It opens
+with the rotated program, which is what the tables describe. The runs are still of your own program.
+Without the option, the report says under each expression if rotating would save an evaluation of it.
+
+A loop's *head* is the block that every way into it passes through, and that it jumps back to. The
+loop is rotated if its head ends in a branch that either leaves the loop or goes on to another of its
+blocks. Further tests like that are repeated too ("while this and that"), as long as each follows
+straight on and has no other way in. Nested loops are each rotated. **These aren't rotated:**
+
+- A loop whose head ends in `goto`, even if the very next block tests it.
+- A loop whose head can't leave it, as in "while this or that", or a loop with no way out.
+- A block that branches back to itself, as in examples/loop.txt. Its test is at the bottom already.
+- A cycle that can be entered at two different blocks, and so has no head.
+
 ## What's proved
 
 For every program and all inputs (src/guarantees.stet), whenever the optimizer gives an answer:
@@ -70,6 +108,16 @@ For every program and all inputs (src/guarantees.stet), whenever the optimizer g
 - An evaluation is replaced by a copy if every path to it already has the value.
 - No two blocks share a label, in the old program or the new one.
 
+With `--rotate-loops`:
+
+- Rotating alone changes no run. It does the same assignments in the same steps, and completes just if
+  it did before, with the same results and counts.
+- A completed run of your program returns the same results in the new one. It evaluates no expression
+  more often than your program does, or than the new program does without the option.
+- The rules above hold for the rotated program. Those on insertions and on values that every path has
+  also hold for your own paths, so skipping a loop calculates nothing that only its body needs.
+- A copy's label is no other block's.
+
 The analysis finds a value available at a block's start just if every path there brings it, and
 needed just if no path from there does without it (`analyze`, in src/analysis.stet).
 
@@ -87,20 +135,26 @@ say nothing of what the new program does on a run that didn't complete.
   the old one.
 - Reading your text, what each operator calculates, and the printed runs. A second interpreter runs
   the text and the printed program line by line, and the report has to agree with it.
-- That a run which stopped at a fault still stops at one.
+- That a run which stopped at a fault still stops at one, and at the same one after rotating alone.
+- Which loops are rotated, and the copies' names, order and jumps. They're compared with a slow model
+  of the definitions in NOTES.md.
+- The hint about `--rotate-loops`. On random programs, it's compared with what the two new programs
+  evaluate along their paths.
 - That the optimizer always gives an answer, the options, the messages and the choice of sample runs.
 
 It's checked at run time that every jump in a program, old or new, leads to a block other than the
-first.
+first, and that some path reaches every block of a rotated program.
 
 The report has a row for each block and expression. 3,000 blocks with 1,000 expressions take a few
-seconds, and print 200 MB. A run remembers its path, so the largest `--max-steps` can take 1.5 GB. The
-search for sample runs is limited by blocks and not by lines, so an endless loop of 200 assignments
-holds it up for about ten seconds, which a lower `--max-steps` or a `--run` avoids.
+seconds, and print 200 MB. 10,000 small loops over a few expressions take about a second, rotated or
+not. A run remembers its path, so the largest `--max-steps` can take 1.5 GB. The search for sample
+runs is limited by blocks and not by lines, so an endless loop of 200 assignments holds it up for
+about ten seconds, which a lower `--max-steps` or a `--run` avoids.
 
 ## The code
 
-src/parser.stet reads a program, and tidying drops its unreachable blocks. analysis, placement and
-optimizer are the three stages, and flow solves their equations. machine runs a program, and listing,
-tables, samples and sampler make the report. meaning, routes, availability, anticipation, rewriting,
-simulation, counting and rivals are only there for the proofs.
+src/parser.stet reads a program, and tidying drops its unreachable blocks. natural_loops finds its
+loops, and rotation rotates them. analysis, placement and optimizer are the three stages, and flow
+solves their equations. machine runs a program, and listing, tables, savings, samples and sampler make
+the report. meaning, routes, availability, anticipation, rewriting, simulation, counting, rivals,
+unfolding and carrying are only there for the proofs.
