@@ -2,7 +2,10 @@
 
 ## Open questions about the spec
 
-None. The owner has kept the answers that were given, which are now among the rules below.
+- With `--reuse-variables`, does rule 4 count an inserted line as assigning to an operand? It's taken
+  to. So `x = a + b` isn't inserted between a saved `x * 2` and its reuse, though the results would
+  be right, and `a + b` keeps its temporary.
+- If two expressions could each be kept in `x`, but not both, which gets it? The first to appear does.
 
 ## Rules that must always hold
 
@@ -20,6 +23,9 @@ None. The owner has kept the answers that were given, which are now among the ru
    and ends the same way.
 8. With `--rotate-loops`, no completed run evaluates any expression more often than without it, and
    rules 1 to 6 hold against the program as I wrote it.
+9. `--reuse-variables` changes only where values are kept. The tables, the hints and the places where
+   an expression is evaluated are the same as without it, and the rules above hold of the new program
+   as it's printed.
 
 ## Other rules
 
@@ -63,3 +69,16 @@ None. The owner has kept the answers that were given, which are now among the ru
   rotate.` In both listings, a copy's label has the comment `# repeats LABEL`. A run's path has my labels.
 - Without it, an expression's analysis ends with a hint just if adding it to the same options would save
   an evaluation on some path from the start to a `return`. A branch may go either way, even `if 1`.
+
+### Reusing my variables
+
+- With `--reuse-variables`, an expression is kept in my variable `x` if some line saves it, every line
+  that saves it assigns `x`, and nothing below forbids it. A copy's lines count like any others.
+- It keeps its temporary, on all of its lines, if on some path any of these happens. A branch may go
+  either way, even `if 1`.
+  - `x` is assigned between a line that saves or inserts the value and a reuse of it. `x = x` doesn't
+    count, and nor does a reuse of the value itself. Any other line does, whatever it would give.
+  - It's inserted where the value that `x` had is still to be read, by my program or by the new one.
+  - An earlier expression is kept in `x`, and one is calculated while the other waits to be reused.
+- A saving line is then `x = a + b`, and so is an inserted one. A reuse is `y = x`, even if that's
+  `x = x`. Each has its usual comment, and the analysis says `from x`. No temporary is renumbered.
