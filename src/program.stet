@@ -57,13 +57,15 @@ fn Value.operands(self) -> List<Operand> {
   }
 }
 
-pub fn Exit.operands(self) -> List<Operand> {
+fn Exit.operands(self) -> List<Operand> {
   match self {
     :jump(_) => []
     :branch(condition, _, _) => [condition]
     :finish(results) => results
   }
 }
+
+pub fn Exit.reads(self, name: Str) -> Bool { @operands().any(operand => operand.is_variable(name)) }
 
 fn Exit.stays_within(self, block_count: Int) -> Bool {
   match self {

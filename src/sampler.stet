@@ -1,9 +1,9 @@
 // Picks sample runs when none are given, by trying small inputs and keeping the runs that show
 // something new. The same program always gets the same runs.
 import random
-import ./flow { Equation }
+import ./liveness
 import ./machine
-import ./program { Block, Expression, Program }
+import ./program { Expression, Program }
 import ./samples { MaxSteps, Sample }
 
 const max_samples = 6
@@ -15,22 +15,12 @@ const round_budget = 2_000_000
 // Every try can take this many steps within one round's budget.
 const first_limit = 1000
 
-// Says whether the variable's value at this block's start may be read.
-fn is_read_equation(block: Block, name: Str) -> Equation {
-  for assignment in block.assignments {
-    if assignment.value.reads(name) { return :given(true) }
-    if assignment.target == name { return :given(false) }
-  }
-
-  if block.exit.operands().any(operand => operand.is_variable(name)) { return :given(true) }
-  :some_of(block.exit.successors())
-}
-
 // Returns the variables that some path reads before it assigns to them.
 fn input_names(code: Program) -> List<Text> {
-  program.variables_in(code.blocks).keys().sorted().filter(name => {
-    flow.solve(code.blocks.map(block => is_read_equation(block, name)), start: false)[0]
-  })
+  program.variables_in(code.blocks)
+    .keys()
+    .sorted()
+    .filter(name => { liveness.at_starts(code.blocks, name)[0] })
 }
 
 fn numbers_in(code: Program) -> List<Int> {
