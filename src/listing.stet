@@ -1,5 +1,5 @@
 // Writes a program in the form that the parser reads.
-import ./optimizer { Move, Optimized }
+import ./optimizer { Move, Optimized, is_saved }
 import ./program { Assignment, Block, Exit, Expression, Operand, Program }
 
 fn operand(written: Operand) -> Text {
@@ -40,12 +40,6 @@ fn remark(moves: [Move], assignments: [Assignment], index: Int) -> Text? {
   move = try moves.first_where(each => written.value == :operand(:variable(each.temporary)))
   is_just_saved = index > 0 and assignments[index - 1].target == move.temporary
   if is_just_saved { none } else { "was {expression(move.plan.expression)}" }
-}
-
-// A saved value is copied to its old target straight away, and an inserted one isn't.
-fn is_saved(assignments: [Assignment], index: Int) -> Bool {
-  assignments.get(index + 1) is some(next)
-    and next.value == :operand(:variable(assignments[index].target))
 }
 
 fn line(text: Str, comment: Text?) -> Text {

@@ -43,6 +43,12 @@ pub fn Move.copy_to(self, target: Str) -> Assignment {
   Assignment { target, value: :operand(:variable(@temporary)) }
 }
 
+// A saved value is copied to its old target straight away, and an inserted one isn't.
+pub fn is_saved(assignments: [Assignment], index: Int) -> Bool {
+  assignments.get(index + 1) is some(next)
+    and next.value == :operand(:variable(assignments[index].target))
+}
+
 // Whether the value is already known after these first assignments of block `at`.
 fn Move.is_known_after(self, at: Int, earlier: [Assignment]) -> Bool {
   passes(last_event(earlier, @plan.expression), @plan.is_known(at))

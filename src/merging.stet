@@ -1,0 +1,104 @@
+// Merges a temporary into the student's variable that its value is saved to, if neither would
+// overwrite a value that the other still needs. Compilers call this coalescing.
+import ./liveness
+import ./optimizer { Optimized, is_saved }
+import ./placement { Plan }
+import ./program { Assignment, Block, Program }
+
+// `variables` has the student's variable that took a temporary's place, by that temporary.
+pub data Merged { program: Program, variables: Map<Text, Text> }
+
+pub data Pair { temporary: Text, variable: Text }
+
+// Returns none if no line saves the value, or if two save it to different variables.
+fn pair_for(blocks: [Block], temporary: Str) -> Pair? {
+  var targets = Set<Text>()
+  for block in blocks {
+    for index, assignment in block.assignments {
+      if assignment.target == temporary and is_saved(block.assignments, index) {
+        targets.add(block.assignments[index + 1].target)
+      }
+    }
+  }
+
+  if targets.keys() is [variable] { Pair { temporary, variable } } else { none }
+}
+
+// Whether an inserted line would assign to the variable ahead of a line of the student's that reads
+// it. Even if that line has become a reuse, assigning to its operand would have to end the reuse.
+fn is_inserted_while_live(code: Program, plan: Plan, variable: Str) -> Bool {
+  is_live = liveness.at_starts(code.blocks, variable)
+  code.edges().any(((from, to)) => is_live[to] and plan.inserts(from, to))
+}
+
+// Which of a pair are live at some point.
+pub data Live { temporary: Bool, variable: Bool }
+
+// Whether this assignment would do harm if the two had one name. `live` is for just after it.
+fn Pair.clashes(self, assignment: Assignment, live: Live) -> Bool {
+  if assignment.target == @temporary { return live.variable }
+  is_copy_of_either = assignment.value is :operand(source)
+    and (source.is_variable(@temporary) or source.is_variable(@variable))
+  assignment.target == @variable and live.temporary and not is_copy_of_either
+}
+
+fn Pair.fits_block(self, block: Block, at_end: Live) -> Bool {
+  var live = at_end
+  for assignment in reverse block.assignments {
+    if @clashes(assignment, live) { return false }
+    live = Live {
+      temporary: liveness.before(assignment, @temporary, live.temporary),
+      variable: liveness.before(assignment, @variable, live.variable),
+    }
+  }
+
+  true
+}
+
+fn Pair.can_merge(self, blocks: [Block]) -> Bool {
+  temporary = liveness.at_starts(blocks, @temporary)
+  variable = liveness.at_starts(blocks, @variable)
+  blocks.all(block => @fits_block(block, Live {
+    temporary: liveness.at_end(block, @temporary, temporary),
+    variable: liveness.at_end(block, @variable, variable),
+  }))
+}
+
+// Returns what replaces one of a block's assignments. The copy that follows a save is dropped.
+fn Pair.replacement(self, assignments: [Assignment], index: Int) -> Assignment? {
+  assignment = assignments[index]
+  if assignment.target == @temporary { return Assignment { ..assignment, target: @variable } }
+  if not assignment.value.reads(@temporary) { return assignment }
+  if index > 0 and assignments[index - 1].target == @temporary { return none }
+  Assignment { ..assignment, value: :operand(:variable(@variable)) }
+}
+
+fn Pair.merge_in(self, edit assignments: List<Assignment>) {
+  if not assignments.any(each => each.target == @temporary or each.value.reads(@temporary)) {
+    return
+  }
+
+  var merged = List<Assignment>()
+  for index in 0..assignments.size {
+    if @replacement(assignments, index) is some(assignment) { merged.push(assignment) }
+  }
+
+  assignments = merged
+}
+
+// `code` is the program that was optimized. Each temporary is tried in the program that the earlier
+// ones have left, so two that are saved to one variable share it only if they don't overlap.
+pub fn merge(code: Program, optimized: Optimized) -> Merged {
+  var blocks = copy optimized.program.blocks, variables = Map<Text, Text>()
+  for move in optimized.moves {
+    pair = pair_for(blocks, move.temporary) else continue
+    if is_inserted_while_live(code, move.plan, pair.variable) or not pair.can_merge(blocks) {
+      continue
+    }
+
+    for edit block in blocks { pair.merge_in(edit block.assignments) }
+    variables[pair.temporary] = pair.variable
+  }
+
+  Merged { program: Program { blocks }, variables }
+}
