@@ -4,6 +4,7 @@ import io
 import system
 import ./analysis { Loops }
 import ./listing
+import ./merging
 import ./optimizer
 import ./parser
 import ./program { Expression, Program }
@@ -21,6 +22,7 @@ data Options {
   max_steps: MaxSteps = 100_000,  // give up on a run after this many blocks
   assume_loops_end: Bool,  // move calculations above loops, as textbooks do
   rotate_loops: Bool,  // first repeat each while loop's test at its bottom
+  reuse_variables: Bool,  // keep a saved value in your own variable, where that's safe
   program_only: Bool,  // print just the new program
 }
 
@@ -42,13 +44,15 @@ fn report(parsed: Tidied, options: Options) -> Text {
   analyzed = rotated?.program else code
   repeats = rotated?.repeated_labels(code) else Map()
   optimized = optimizer.optimize(analyzed, loops)
-  new_program = listing.annotated(analyzed, optimized, repeats)
+  merged = if options.reuse_variables { merging.merge(analyzed, optimized) } else { none }
+  new_program = listing.annotated(analyzed, optimized, repeats, merged)
   if options.program_only { return new_program }
 
+  new_code = merged?.program else optimized.program
   runs = if given_inputs.is_empty() {
-    sampler.pick_samples(code, optimized.program, options.max_steps)
+    sampler.pick_samples(code, new_code, options.max_steps)
   } else {
-    given_inputs.map(inputs => samples.compare(code, optimized.program, inputs, options.max_steps))
+    given_inputs.map(inputs => samples.compare(code, new_code, inputs, options.max_steps))
   }
 
   opening = if options.rotate_loops { rotated_section(analyzed, repeats) } else { "" }
@@ -58,7 +62,8 @@ fn report(parsed: Tidied, options: Options) -> Text {
     savings.from_rotating(code, optimized, loops)
   }
 
-  "{opening}ANALYSIS\n\n{tables.render(analyzed, optimized, loops, held_back)}"
+  variables = merged?.variables else Map()
+  "{opening}ANALYSIS\n\n{tables.render(analyzed, optimized, loops, held_back, variables)}"
     + "\nNEW PROGRAM\n\n{new_program}"
     + "\nSAMPLE RUNS\n{samples.render(code, runs)}"
 }

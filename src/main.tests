@@ -151,9 +151,18 @@ const golden_options: List<(Text, Text)> = [
     "test_last",
     "--rotate-loops --max-steps 9 -r a=2,b=3,n=4,p=0 -r a=2,b=3,n=3,p=1 -r a=2,b=3,n=4,p=1",
   ),
+  ("own_diamond", "--reuse-variables --run a=1,b=2,c=1 --run a=1,b=2,c=0"),
+  ("saved_twice", "--reuse-variables --program-only"),
+  ("two_variables", "--reuse-variables --run a=7,b=3,c=0"),
+  ("self_copy", "--program-only --reuse-variables"),
+  ("own_rotated", "--reuse-variables --rotate-loops --run a=12,b=4,n=6 --run a=12,b=0,n=1"),
+  ("saved_in_copy", "--rotate-loops --reuse-variables --program-only"),
+  ("own_endless", "--reuse-variables --assume-loops-end --program-only"),
+  ("saved_twice_plain", "--program-only"),
 ]
 
-test "the whole output, for loops of each shape" with scenarios {
+test "the whole output, for loops of each shape and for values kept in my variables"
+    with scenarios {
   (name, options) = each(golden_options)
   with_tool(() => {
     expect run_command("{options} -", input: golden_file("{name}.txt"))

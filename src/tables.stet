@@ -102,7 +102,7 @@ fn repeats_within(code: Program, plan: Plan, at: Int) -> Bool {
   false
 }
 
-fn decision(code: Program, plan: Plan, temporary: Str) -> Text {
+fn decision(code: Program, plan: Plan, holder: Str) -> Text {
   var reusers = List<Int>()
   for at in 0..code.blocks.size {
     if plan.reuses(at) or repeats_within(code, plan, at) { reusers.push(at) }
@@ -112,7 +112,7 @@ fn decision(code: Program, plan: Plan, temporary: Str) -> Text {
   var text = ""
   for (from, to) in edges { text.add("It's inserted on {edge_name(code, from, to)}.\n") }
   if not reusers.is_empty() {
-    text.add("It's reused in {labels(code, reusers)}, from {temporary}.\n")
+    text.add("It's reused in {labels(code, reusers)}, from {holder}.\n")
   }
 
   if text.is_empty() { "It stays where it is.\n" } else { text }
@@ -137,12 +137,14 @@ fn hint_about_loops(code: Program, plan: Plan) -> Text {
 const hint_about_rotating =
   "A loop's test holds it back. With --rotate-loops, it's evaluated less often.\n"
 
-// `held_back` has the expressions that adding --rotate-loops would save an evaluation of.
+// `held_back` has the expressions that adding --rotate-loops would save an evaluation of, and
+// `variables` has the student's variable that took a temporary's place, by that temporary.
 pub fn render(
   code: Program,
   optimized: Optimized,
   loops: Loops,
   held_back: Set<Expression> = Set(),
+  variables: Map<Text, Text> = Map(),
 ) -> Text {
   if optimized.moves.is_empty() { return "The program has no expressions.\n" }
   var text: Text = legend
@@ -155,7 +157,7 @@ pub fn render(
     text.add(block_table(code, move.plan) + "\n")
     text.add(edge_table(code, move.plan))
     text.add(partial_redundancies(code, move.plan))
-    text.add(decision(code, move.plan, move.temporary))
+    text.add(decision(code, move.plan, variables.get(move.temporary) else move.temporary))
     if loops is :may_not_end { text.add(hint_about_loops(code, move.plan)) }
     if held_back.has(move.plan.expression) { text.add(hint_about_rotating) }
   }
