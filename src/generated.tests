@@ -17,12 +17,12 @@ pub fn random_program(edit rng: random.Rng, max_blocks: Int) -> Program {
 }
 
 // It may have blocks that no path reaches, and jumps back to the first.
-pub fn random_source(edit rng: random.Rng, max_blocks: Int) -> Text {
+pub fn random_source(edit rng: random.Rng, max_blocks: Int, lines: [Text] = assignments) -> Text {
   count = rng.between(1, max_blocks)
   var source = ""
   for at in 0..count {
     source.add("b{at}:\n")
-    for _ in 0..rng.below(4) { source.add("{assignments[rng.below(assignments.size)]}\n") }
+    for _ in 0..rng.below(4) { source.add("{lines[rng.below(lines.size)]}\n") }
 
     kind = rng.below(10)
     if at == count - 1 or kind == 0 {
@@ -42,6 +42,18 @@ pub fn random_source(edit rng: random.Rng, max_blocks: Int) -> Text {
   }
 
   source
+}
+
+// Several expressions compete for `x`, which other lines overwrite, copy and calculate with.
+const crowded_assignments: List<Text> = [
+  "x = a + b", "x = a + b", "x = a + b", "y = a + b", "x = a / b", "x = a / b", "y = a / b",
+  "y = x * 2", "y = x * 2", "x = x * 2", "x = x", "x = y", "y = x", "a = y", "i = i - 1",
+]
+
+// It doesn't always return `x`, so that an inserted line is often free to overwrite it.
+pub fn crowded_source(edit rng: random.Rng, max_blocks: Int) -> Text {
+  results = ["a", "a, y", "x, y"][rng.below(3)]
+  random_source(edit rng, max_blocks, crowded_assignments).replace("a, b, x, y, t1", results)
 }
 
 // Has one expression, many empty blocks and jumps in any direction. So it often has what the

@@ -278,6 +278,50 @@ test "so does a run with --rotate-loops" (seed: u64) with scenarios {
   })
 }
 
+test "so does a run with --reuse-variables" (seed: u64) with scenarios {
+  with_tool(() => {
+    var rng = random.new(seed)
+    for flags in ["", "--rotate-loops ", "--assume-loops-end "] {
+      source = generated.crowded_source(edit rng, max_blocks: 7)
+      words = source.replace(",", " ").words().list()
+      var inputs = generated.random_inputs(edit rng)
+      inputs.retain((name, _) => words.has(name))
+      if not inputs.is_empty() {
+        check_against_hand(source, inputs, "--reuse-variables {flags}")
+      }
+    }
+  })
+}
+
+// Leaves out the new program, and the names of the variables that values are reused from.
+fn apart_from_storage(output: Str) -> List<Text> {
+  opening = output.split_text("\nNEW PROGRAM\n")[0]
+  runs = output.split_text("\nSAMPLE RUNS\n")[1]
+  "{opening}{runs}".lines().map(line => "{line.cut_text(", from ").0}")
+}
+
+test "--reuse-variables changes no table, hint or run" (seed: u64) with scenarios {
+  with_tool(() => {
+    var rng = random.new(seed)
+    source = if rng.chance(0.5) {
+      generated.crowded_source(edit rng, max_blocks: 7)
+    } else {
+      generated.while_source(edit rng, max_statements: 3)
+    }
+
+    flags = ["", "--rotate-loops ", "--assume-loops-end "][rng.below(3)] + "--max-steps 12 -"
+    expect apart_from_storage(run_command("--reuse-variables {flags}", input: source).stdout)
+      == apart_from_storage(run_command(flags, input: source).stdout)
+  })
+}
+
+test "the analysis names the temporary if my variable can't take its place" with scenarios {
+  source = "e:\nx = a + b\nx = 0\ny = a + b\nreturn x, y"
+  with_tool(() => {
+    expect run_command("--reuse-variables -", input: source) == run_command("-", input: source)
+  })
+}
+
 test "each operator does what its symbol says" with scenarios {
   with_tool(() => {
     for symbol in symbols {
