@@ -96,3 +96,20 @@ grep -q '^A loop.s test holds it back' out
 
 timeout 30 "$PROGRAM" nested --rotate-loops --program-only > out
 test "$(grep -c '# repeats h' out)" = 50000
+
+# With --reuse-variables, each of the first two programs keeps all of its values in x.
+timeout 30 "$PROGRAM" long --reuse-variables --run "a=0 c=1" --run "a=0 c=0" > out
+test "$(grep -c '^  y = x  *# was' out)" = 10000
+test "$(grep -Ec '^(before|after) +returns 20000$' out)" = 4
+
+timeout 30 "$PROGRAM" wide --reuse-variables > out
+test "$(grep -c "^It's reused in .*, from x" out)" = 300
+
+# One block that saves and reuses 2,000 expressions in turn. This takes about a second.
+awk 'BEGIN {
+  print "entry:"
+  for (i = 0; i < 2000; i++) printf "x = a + %d\ny = a + %d\n", i, i
+  print "return x, y"
+}' > straight
+timeout 30 "$PROGRAM" straight --reuse-variables --program-only > out
+test "$(grep -c '^  y = x  *# was' out)" = 2000
