@@ -56,6 +56,25 @@ pub fn crowded_source(edit rng: random.Rng, max_blocks: Int) -> Text {
   random_source(edit rng, max_blocks, crowded_assignments).replace("a, b, x, y, t1", results)
 }
 
+// Two roads save values in `x`, and meet at a block that wants several of them. So lines are often
+// inserted while another value is waiting.
+pub fn diamond_source(edit rng: random.Rng) -> Text {
+  var source = "e:\nif p goto l else r\n"
+  for (label, ending) in [("l", "goto j"), ("r", "goto j"), ("j", "return y")] {
+    source.add("{label}:\n")
+    for _ in 0..rng.between(1, 3) {
+      source.add(match rng.below(3) {
+        0 => "y = x * 2\n"
+        else => "{if label == "j" { "y" } else { "x" }} = a {["+", "/"][rng.below(2)]} b\n"
+      })
+    }
+
+    source.add("{ending}\n")
+  }
+
+  source
+}
+
 // Has one expression, many empty blocks and jumps in any direction. So it often has what the
 // programs above seldom do: a loop that leaves the value alone, or one with no way out.
 pub fn tangled_program(edit rng: random.Rng, max_blocks: Int) -> Program {

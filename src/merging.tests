@@ -83,3 +83,9 @@ test "if they overlap, it goes to the first that can have it" {
     == "e:; if c goto l else r; l:; x = a + b; t2 = a * b; goto j; "
       + "r:; t2 = a * b; x = t2; x = a + b; goto j; j:; y = x; z = t2; return y, z"
 }
+
+test "two values that are inserted on one edge don't share a variable" {
+  source = "e:; x = a + b; y = a + b; x = a * b; y = a * b; a = 1; goto l; "
+    + "l:; y = a + b; z = a * b; if c goto l else z; z:; return y, z"
+  expect merged(source).contains("a = 1; x = a + b; t2 = a * b; goto l; l:; y = x; z = t2; ")
+}

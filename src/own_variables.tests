@@ -98,7 +98,12 @@ fn programs(seed: u64) -> List<Program> {
     made.push(parser.parse(generated.crowded_source(edit rng, 7)).program)
   }
 
-  made + made.map(code => rotation.rotate(code).program)
+  made.append(made.map(code => rotation.rotate(code).program))
+  for _ in 0..12 {
+    made.push(parser.parse(generated.diamond_source(edit rng)).program)
+  }
+
+  made
 }
 
 test "a variable is used just where the notes say, with the same comments" (
