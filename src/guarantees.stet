@@ -4,6 +4,7 @@ import ./carrying
 import ./counting
 import ./machine
 import ./meaning
+import ./merging { merge }
 import ./optimizer { Move, optimize }
 import ./parser
 import ./program { Assignment, Expression, Program }
@@ -444,5 +445,103 @@ pub proof fn rotating_never_costs_more(
     } else {
       counting.absent_is_never_counted(code, 0, values, steps, expression)
     }
+  }
+}
+
+// --reuse-variables changes no run. The new program completes just if it does without the option,
+// with the same results and counts. `code` may be the rotated program.
+pub proof fn reusing_variables_changes_no_run(
+  code: Program,
+  loops: Loops,
+  inputs: Map<Text, Int>,
+  steps: Int,
+  expression: Expression,
+) {
+  claim if optimize(code, loops) returns optimized
+      and merge(code, optimized) returns merged
+      and machine.run(optimized.program, inputs, steps) returns without
+      and machine.run(merged.program, inputs, steps) returns after {
+    if without.ending is :returned(_) {
+      after.ending == without.ending and after.count(expression) == without.count(expression)
+    } else {
+      after.ending is :stopped(_)
+    }
+  }
+}
+
+// Nor does it move an evaluation to another block, or change a label or how a block ends.
+pub proof fn reusing_variables_moves_nothing(code: Program, loops: Loops, expression: Expression) {
+  claim if optimize(code, loops) returns optimized and merge(code, optimized) returns merged {
+    merged.program.blocks.size == optimized.program.blocks.size
+      and every at, without in optimized.program.blocks {
+        block = merged.program.blocks[at]
+        block.label == without.label
+          and block.exit == without.exit
+          and meaning.count_in(block.assignments, expression)
+            == meaning.count_in(without.assignments, expression)
+      }
+  }
+}
+
+// So no value of the student's is lost: with that option, a sample's new run returns what their
+// program does, and evaluates no expression more often, whether or not its loops were rotated.
+pub proof fn merged_runs_are_preserved(
+  code: Program,
+  loops: Loops,
+  inputs: Map<Text, Int>,
+  max_steps: MaxSteps,
+  expression: Expression,
+) {
+  claim if optimize(code, loops) returns optimized
+      and merge(code, optimized) returns merged
+      and samples.compare(code, merged.program, inputs, max_steps) returns sample
+      and sample.before.ending is :returned(_) {
+    sample.after.ending == sample.before.ending
+      and sample.after.count(expression) <= sample.before.count(expression)
+  }
+
+  claim if rotate(code) returns rotated
+      and optimize(rotated.program, loops) returns optimized
+      and merge(rotated.program, optimized) returns merged
+      and samples.compare(code, merged.program, inputs, max_steps) returns sample
+      and sample.before.ending is :returned(_) {
+    sample.after.ending == sample.before.ending
+      and sample.after.count(expression) <= sample.before.count(expression)
+  }
+
+  optimizing_keeps_the_meaning(code, loops, inputs, max_steps, expression)
+  if rotate(code) returns rotated {
+    unfolding.runs_alike(code.blocks, rotated, 0, SpecMap.of(inputs), max_steps, expression)
+    optimizing_keeps_the_meaning(rotated.program, loops, inputs, max_steps, expression)
+  }
+}
+
+proof fn optimizing_keeps_the_meaning(
+  code: Program,
+  loops: Loops,
+  inputs: Map<Text, Int>,
+  steps: MaxSteps,
+  expression: Expression,
+) {
+  spec values = SpecMap.of(inputs)
+  spec results = meaning.results_from(code.blocks, 0, values, steps)
+  claim if optimize(code, loops) returns optimized and results is not none {
+    meaning.results_from(optimized.program.blocks, 0, values, 2 * steps) == results
+      and meaning.count_from(optimized.program.blocks, 0, values, 2 * steps, expression)
+        <= meaning.count_from(code.blocks, 0, values, steps, expression)
+  }
+
+  if optimize(code, loops) returns optimized and results is not none {
+    simulation.runs_alike(
+      code,
+      optimized.moves,
+      optimized.program.blocks,
+      0,
+      values,
+      values,
+      steps,
+      2 * steps,
+      expression,
+    )
   }
 }

@@ -4,6 +4,7 @@ import ./liveness
 import ./optimizer { Optimized, is_saved }
 import ./placement { Plan }
 import ./program { Assignment, Block, Program }
+import ./renaming
 
 // `variables` has the student's variable that took a temporary's place, by that temporary.
 pub data Merged { program: Program, variables: Map<Text, Text> }
@@ -35,7 +36,7 @@ fn is_inserted_while_live(code: Program, plan: Plan, variable: Str) -> Bool {
 pub data Live { temporary: Bool, variable: Bool }
 
 // Whether this assignment would do harm if the two had one name. `live` is for just after it.
-fn Pair.clashes(self, assignment: Assignment, live: Live) -> Bool {
+pub fn Pair.clashes(self, assignment: Assignment, live: Live) -> Bool {
   if assignment.target == @temporary { return live.variable }
   is_copy_of_either = assignment.value is :operand(source)
     and (source.is_variable(@temporary) or source.is_variable(@variable))
@@ -43,8 +44,15 @@ fn Pair.clashes(self, assignment: Assignment, live: Live) -> Bool {
 }
 
 fn Pair.fits_block(self, block: Block, at_end: Live) -> Bool {
+  claim if result { renaming.never_clash(self, block.assignments, at_end) }
+
   var live = at_end
-  for assignment in reverse block.assignments {
+  for at, assignment in reverse block.assignments {
+    invariant live == renaming.live_before(self, block.assignments[at..], at_end)
+    invariant every index in at..block.assignments.size {
+      not renaming.clashes_at(self, block.assignments, index, at_end)
+    }
+
     if @clashes(assignment, live) { return false }
     live = Live {
       temporary: liveness.before(assignment, @temporary, live.temporary),
@@ -55,48 +63,98 @@ fn Pair.fits_block(self, block: Block, at_end: Live) -> Bool {
   true
 }
 
+// Whether nothing in this block reads the temporary, except to copy it to another variable.
+pub fn Pair.is_only_copied_in(self, block: Block) -> Bool {
+  not block.exit.reads(@temporary) and block.assignments.all(each => {
+    not each.value.reads(@temporary) or (each.value is :operand(_) and each.target != @temporary)
+  })
+}
+
 fn Pair.can_merge(self, blocks: [Block]) -> Bool {
+  claim if result { renaming.is_safe(self, blocks) }
+
   temporary = liveness.at_starts(blocks, @temporary)
   variable = liveness.at_starts(blocks, @variable)
-  blocks.all(block => @fits_block(block, Live {
-    temporary: liveness.at_end(block, @temporary, temporary),
-    variable: liveness.at_end(block, @variable, variable),
-  }))
+  if temporary[0] or not blocks.all(block => @is_only_copied_in(block)) {
+    panic("a temporary is only read by copies, after it has been calculated")
+  }
+
+  for at, block in blocks {
+    invariant every done in blocks[..at] {
+      renaming.never_clash(
+        self,
+        done.assignments,
+        renaming.live_at_end(self, done, temporary, variable),
+      )
+    }
+
+    at_end = Live {
+      temporary: liveness.at_end(block, @temporary, temporary),
+      variable: liveness.at_end(block, @variable, variable),
+    }
+
+    if not @fits_block(block, at_end) { return false }
+  }
+
+  prove renaming.is_safe_by(self, blocks, temporary, variable)
+  true
 }
 
 // Returns what replaces one of a block's assignments. The copy that follows a save is dropped.
 fn Pair.replacement(self, assignments: [Assignment], index: Int) -> Assignment? {
+  claim result == renaming.replaced(self, assignments, index)
+
   assignment = assignments[index]
   if assignment.target == @temporary { return Assignment { ..assignment, target: @variable } }
   if not assignment.value.reads(@temporary) { return assignment }
-  if index > 0 and assignments[index - 1].target == @temporary { return none }
+  follows_save = index > 0 and assignments[index - 1].target == @temporary
+  if follows_save and assignment.target == @variable { return none }
   Assignment { ..assignment, value: :operand(:variable(@variable)) }
 }
 
 fn Pair.merge_in(self, edit assignments: List<Assignment>) {
+  claim assignments == renaming.renamed(self, old assignments, (old assignments).size)
+
   if not assignments.any(each => each.target == @temporary or each.value.reads(@temporary)) {
+    proof renaming.unmentioned_is_unchanged(self, assignments, assignments.size)
     return
   }
 
   var merged = List<Assignment>()
   for index in 0..assignments.size {
+    invariant merged == renaming.renamed(self, assignments, index)
+
     if @replacement(assignments, index) is some(assignment) { merged.push(assignment) }
   }
 
   assignments = merged
 }
 
+fn Pair.merge_all(self, edit blocks: List<Block>) {
+  claim renaming.is_renamed(self, old blocks, blocks)
+
+  for edit block in blocks { @merge_in(edit block.assignments) }
+}
+
 // `code` is the program that was optimized. Each temporary is tried in the program that the earlier
 // ones have left, so two that are saved to one variable share it only if they don't overlap.
 pub fn merge(code: Program, optimized: Optimized) -> Merged {
+  claim renaming.have_same_shape(optimized.program.blocks, result.program.blocks)
+  claim renaming.have_same_runs(optimized.program.blocks, result.program.blocks)
+
   var blocks = copy optimized.program.blocks, variables = Map<Text, Text>()
   for move in optimized.moves {
+    invariant renaming.have_same_shape(optimized.program.blocks, blocks)
+    invariant renaming.have_same_runs(optimized.program.blocks, blocks)
+
     pair = pair_for(blocks, move.temporary) else continue
     if is_inserted_while_live(code, move.plan, pair.variable) or not pair.can_merge(blocks) {
       continue
     }
 
-    for edit block in blocks { pair.merge_in(edit block.assignments) }
+    spec before = blocks
+    pair.merge_all(edit blocks)
+    proof renaming.changes_nothing_else(pair, before, blocks)
     variables[pair.temporary] = pair.variable
   }
 
