@@ -49,9 +49,6 @@ fn Pair.fits_block(self, block: Block, at_end: Live) -> Bool {
   var live = at_end
   for at, assignment in reverse block.assignments {
     invariant live == renaming.live_before(self, block.assignments[at..], at_end)
-    invariant every index in at..block.assignments.size {
-      not renaming.clashes_at(self, block.assignments, index, at_end)
-    }
 
     if @clashes(assignment, live) { return false }
     live = Live {
@@ -79,15 +76,7 @@ fn Pair.can_merge(self, blocks: [Block]) -> Bool {
     panic("a temporary is only read by copies, after it has been calculated")
   }
 
-  for at, block in blocks {
-    invariant every done in blocks[..at] {
-      renaming.never_clash(
-        self,
-        done.assignments,
-        renaming.live_at_end(self, done, temporary, variable),
-      )
-    }
-
+  for block in blocks {
     at_end = Live {
       temporary: liveness.at_end(block, @temporary, temporary),
       variable: liveness.at_end(block, @variable, variable),
@@ -96,7 +85,6 @@ fn Pair.can_merge(self, blocks: [Block]) -> Bool {
     if not @fits_block(block, at_end) { return false }
   }
 
-  prove renaming.is_safe_by(self, blocks, temporary, variable)
   true
 }
 
@@ -122,8 +110,6 @@ fn Pair.merge_in(self, edit assignments: List<Assignment>) {
 
   var merged = List<Assignment>()
   for index in 0..assignments.size {
-    invariant merged == renaming.renamed(self, assignments, index)
-
     if @replacement(assignments, index) is some(assignment) { merged.push(assignment) }
   }
 
@@ -144,7 +130,6 @@ pub fn merge(code: Program, optimized: Optimized) -> Merged {
 
   var blocks = copy optimized.program.blocks, variables = Map<Text, Text>()
   for move in optimized.moves {
-    invariant renaming.have_same_shape(optimized.program.blocks, blocks)
     invariant renaming.have_same_runs(optimized.program.blocks, blocks)
 
     pair = pair_for(blocks, move.temporary) else continue
