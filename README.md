@@ -10,6 +10,7 @@ prints the analysis tables, the new program, and operation counts from sample ru
     tmp/main examples/loop.txt --run "a=2 b=3 n=10"
     tmp/main examples/killed.txt --program-only
     tmp/main examples/while.txt --rotate-loops
+    tmp/main examples/diamond.txt --reuse-variables
 
 In examples/diamond.txt, `a + b` is known on one road into `join` and missing on the other:
 
@@ -33,6 +34,7 @@ In examples/diamond.txt, `a + b` is known on one road into `join` and missing on
 | `--program-only` | Prints just the new program, which can be read back in. `-` reads standard input. |
 | `--assume-loops-end` | Gives a textbook's answer, which may move a calculation above a loop that never ends. Try it on examples/endless.txt. |
 | `--rotate-loops` | First repeats each `while` loop's test at its bottom, so that calculations can leave the loop. |
+| `--reuse-variables` | Keeps a saved value in your own variable and not a temporary, where that's safe. |
 
 It exits with 1 for a mistake in the program, 2 for a bad option or a file that can't be read, and 3
 if it can't write its output. A closed pipe ends it quietly, with 141.
@@ -89,6 +91,32 @@ straight on and has no other way in. Nested loops are each rotated. **These aren
 - A block that branches back to itself, as in examples/loop.txt. Its test is at the bottom already.
 - A cycle that can be entered at two different blocks, and so has no head.
 
+## Reusing a value from your own variable
+
+If every line that saves an expression assigns the same variable, `--reuse-variables` keeps the value
+there. Here's examples/diamond.txt again, with no `t1`:
+
+    entry:                           entry:
+      if c goto left else join         if c goto left else entry_to_join
+                                     entry_to_join:            # splits an edge
+                                       x = a + b               # inserted
+                                       goto join
+    left:                            left:
+      x = a + b                        x = a + b               # saved for reuse
+      goto join                        goto join
+    join:                            join:
+      y = a + b                        y = x                   # was a + b
+      return y                         return y
+
+The analysis then says `It's reused in join, from x.` The option combines with all the others, and
+changes only where values are kept. **An expression still has its temporary if:**
+
+- It's saved into two different variables, or it's only inserted and never saved.
+- `x` may be assigned something else on the way to a reuse, as in `x = a + b`, `x = 0`, `y = a + b`.
+- An inserted line would overwrite a value of `x` that may still be read. That would happen above if
+  the last line were `return x, y`.
+- An earlier expression is kept in `x`, and both values are wanted at once.
+
 ## What's proved
 
 For every program and all inputs (src/guarantees.stet), whenever the optimizer gives an answer:
@@ -118,6 +146,14 @@ With `--rotate-loops`:
   also hold for your own paths, so skipping a loop calculates nothing that only its body needs.
 - A copy's label is no other block's.
 
+The lists above are about the new program with its temporaries. With `--reuse-variables`, whether or
+not loops are rotated:
+
+- The new program completes just if it does without the option, with the same results and counts.
+- So a completed run of your program returns the same results in the new one, and evaluates no
+  expression more often.
+- Each block has the same label and ending, and evaluates each expression as often, as without it.
+
 The analysis finds a value available at a block's start just if every path there brings it, and
 needed just if no path from there does without it (`analyze`, in src/analysis.stet).
 
@@ -140,10 +176,15 @@ say nothing of what the new program does on a run that didn't complete.
   of the definitions in NOTES.md.
 - The hint about `--rotate-loops`. On random programs, it's compared with what the two new programs
   evaluate along their paths.
+- Which expressions `--reuse-variables` keeps in your variables, and their lines and comments. They're
+  compared with a slow model that follows every path. That includes the rule that an inserted line
+  never assigns to an operand of a value that's waiting to be reused.
+- That this option changes no table, no hint and no fault that a run stops at.
 - That the optimizer always gives an answer, the options, the messages and the choice of sample runs.
 
 It's checked at run time that every jump in a program, old or new, leads to a block other than the
-first, and that some path reaches every block of a rotated program.
+first, and that some path reaches every block of a rotated program. Before a temporary gives way to
+your variable, it's also checked that only copies read it, and only once it has been calculated.
 
 The report has a row for each block and expression. 3,000 blocks with 1,000 expressions take a few
 seconds, and print 200 MB. 10,000 small loops over a few expressions take about a second, rotated or
@@ -155,6 +196,7 @@ about ten seconds, which a lower `--max-steps` or a `--run` avoids.
 
 src/parser.stet reads a program, and tidying drops its unreachable blocks. natural_loops finds its
 loops, and rotation rotates them. analysis, placement and optimizer are the three stages, and flow
-solves their equations. machine runs a program, and listing, tables, savings, samples and sampler make
-the report. meaning, routes, availability, anticipation, rewriting, simulation, counting, rivals,
-unfolding and carrying are only there for the proofs.
+solves their equations. merging puts your variables in place of temporaries, going by liveness. machine
+runs a program, and listing, tables, savings, samples and sampler make the report. meaning, routes,
+availability, anticipation, rewriting, simulation, counting, rivals, unfolding, carrying and renaming
+are only there for the proofs.
