@@ -119,47 +119,46 @@ changes only where values are kept. **An expression still has its temporary if:*
 
 ## What's proved
 
-For every program and all inputs (src/guarantees.stet), whenever the optimizer gives an answer:
+These hold for every program and all inputs (src/guarantees.stet). A run *completes* if it returns. A
+*path* may take either side of any branch, even `if 1`.
 
-- A sample's "before" run is what your own blocks do, although unreachable ones are left out and
-  `start` may be added. It completes just if they do in the steps that `start` leaves them, and then
-  has the same results and counts.
-- A run that completed before still completes, and returns the same results.
-- That run evaluates no expression more often than it did before.
-- Nor does it evaluate one more often than it would under any other safe placement. A placement
-  calculates the expression on some edges, and reuses it only where every way in supplies it. It's
-  safe if it keeps the next rule.
-- A calculation is never inserted ahead of a path that returns, assigns to an operand or loops for
-  ever without needing it. With `--assume-loops-end`, paths that loop for ever are left out.
-- After an assignment to an operand, the value isn't reused until it has been calculated again,
-  in that block or any later one.
+- A run that completed before still completes, returns the same results, and evaluates no expression
+  more often.
+- A calculation is never inserted ahead of a path that doesn't need it: one that returns, assigns to an
+  operand or loops for ever before it evaluates the expression. `--assume-loops-end` ignores the paths
+  that loop for ever.
+- No other choice of edges to calculate an expression on would make a completed run evaluate it less
+  often, unless it broke that rule. Copying blocks, as `--rotate-loops` does, can still save more.
+- After an assignment to an operand, the value isn't reused until it has been calculated again.
 - An evaluation is replaced by a copy if every path to it already has the value.
+- At a block's start, the analysis finds a value available exactly when every path there brings it,
+  and needed exactly when every path from there needs it (`analyze`, in src/analysis.stet).
+- A sample's "before" run completes exactly when your own blocks do, with the same results and counts.
+  If a `start` block was added, it uses up one of `--max-steps`.
 - No two blocks share a label, in the old program or the new one.
 
 With `--rotate-loops`:
 
-- Rotating alone changes no run. It does the same assignments in the same steps, and completes just if
-  it did before, with the same results and counts.
+- Rotating alone changes no run. It does the same assignments in the same steps, and completes exactly
+  when it did before, with the same results and counts.
 - A completed run of your program returns the same results in the new one. It evaluates no expression
   more often than your program does, or than the new program does without the option.
-- The rules above hold for the rotated program. Those on insertions and on values that every path has
-  also hold for your own paths, so skipping a loop calculates nothing that only its body needs.
-- A copy's label is no other block's.
+- The first list holds with the rotated program in place of yours, and a copy has a label of its own.
+- The rules on needless insertions and on values that every path has also hold for your own paths. So
+  skipping a loop calculates nothing that only its body needs.
 
-The lists above are about the new program with its temporaries. With `--reuse-variables`, whether or
-not loops are rotated:
+With `--reuse-variables`, just these are proved, whether or not loops are rotated:
 
-- The new program completes just if it does without the option, with the same results and counts.
-- So a completed run of your program returns the same results in the new one, and evaluates no
+- A run of the new program completes exactly when it does without the option, with the same results
+  and counts. So a completed run of your program still returns the same results, and evaluates no
   expression more often.
-- Each block has the same label and ending, and evaluates each expression as often, as without it.
+- Each block has the same label and ending as without the option, and evaluates each expression as often.
 
-The analysis finds a value available at a block's start just if every path there brings it, and
-needed just if no path from there does without it (`analyze`, in src/analysis.stet).
-
-The proofs begin with the blocks that were read from your text. They end with the new program and
-its runs, before those are printed. They take each operator's arithmetic from the interpreter, and
-say nothing of what the new program does on a run that didn't complete.
+**Where the proofs stop.** They begin with the blocks that were read from your text, and end with the
+new program and its runs, before those are printed. They take each operator's arithmetic on trust.
+They don't show that the optimizer always gives an answer, or that an option ever rotates a loop or
+reuses a variable. And if your program's run doesn't complete, they don't say how the new one ends: it
+may stop sooner, or at another fault.
 
 ## What's only tested
 
@@ -188,9 +187,9 @@ your variable, it's also checked that only copies read it, and only once it has 
 
 The report has a row for each block and expression. 3,000 blocks with 1,000 expressions take a few
 seconds, and print 200 MB. 10,000 small loops over a few expressions take about a second, rotated or
-not. A run remembers its path, so the largest `--max-steps` can take 1.5 GB. The search for sample
-runs is limited by blocks and not by lines, so an endless loop of 200 assignments holds it up for
-about ten seconds, which a lower `--max-steps` or a `--run` avoids.
+not. A run remembers its path, so the largest `--max-steps` can take 1.5 GB for each sample run. The
+search for sample runs is limited by blocks and not by lines, so an endless loop of 200 assignments
+holds it up for 10 to 25 seconds, which a lower `--max-steps` or a `--run` avoids.
 
 ## The code
 
