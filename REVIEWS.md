@@ -35,3 +35,49 @@ These are gaps that README.md or NOTES.md names, or close to one. I don't count 
    `start:` / `return`, the added block is `start_2`, although `start` was left out. NOTES.md says that
    such a name isn't taken, which is so for temporaries, split edges and copies. It does no harm, since
    the note on standard error says that `start` is left out, so NOTES.md may be the one to change.
+
+## 2027-01-09, at 7a339d5: one bug, of speed
+
+I looked where the review above didn't, on the built command, and found no wrong answer.
+
+- 20,000 random programs, with every mix of the three optimizing options. A separate model checked the
+  edge tables, the "On the way into" sentences, and the picked runs: their paths, endings and totals,
+  and that each shows something new. Giving a picked run back by `--run` prints the same report.
+- On those programs: `--max-steps` at a run's exact length and one below, the blocks written in another
+  order, and builds from before each of the last two tickets. Without its option, neither ticket
+  changed an answer, but for the hint about rotating.
+- Other languages' syntax (`0x10`, `1_000`, `//`, `+=`, `;`), pasted Unicode, UTF-16, the same program
+  twice, a file cut at every byte, a slow pipe, odd file names, closed streams and other spellings of
+  the options. Each got a right answer, or a message and the right exit code.
+- Large programs in which the variables have different names, which found the bug.
+
+### Bug: 10,000 small loops take nearly a minute if each has its own variables
+
+This writes 10,000 `while` loops in a row, over six expressions:
+
+    awk 'BEGIN {
+      for (j = 0; j < 10000; j++) {
+        printf "top%d:\ni = 0\ngoto head%d\n", j, j
+        printf "head%d:\nc%d = i < n\nif c%d goto body%d else top%d\n", j, j, j, j, j + 1
+        printf "body%d:\nw%d = a / b\nx%d = a * b\ny%d = a + b\nz%d = a - b\n", j, j, j, j, j
+        printf "i = i + 1\ngoto head%d\n", j
+      }
+      print "top10000:\nreturn i"
+    }' > loops.txt
+    tmp/main loops.txt > report.txt
+
+**Right:** the report in a few seconds. README.md says that "10,000 small loops over a few expressions
+take about a second, rotated or not", and the ticket for `--rotate-loops` (36accfd) asks for "seconds
+at most, with or without the option". Neither says that the loops have to share their variables.
+
+**Seen:** it takes about 50 seconds, with or without `--rotate-loops`, and prints nothing meanwhile.
+The same loops take 0.7 seconds if they all use the same five names, and this file takes 0.3 with
+`--run "a=1 b=1 n=2"`. With only `a / b` in each body, 5,000 loops take 4 seconds, 10,000 take 14 and
+20,000 take 73. A program of the size that a student writes by hand isn't affected.
+
+### For the owner to decide
+
+The five gaps above are still open. The third is wider than it says: **the picked runs can all miss the
+saving**, in a program that always completes. In examples/diamond.txt, put `k = 100` and `c = n == k`
+before the branch. The only run shown is `a=7 b=6 n=6`, which saves 0, and nothing says that no run
+went through `left`. With `n=100`, one evaluation is saved.
