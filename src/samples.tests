@@ -1,3 +1,4 @@
+import tasks
 import ./optimizer
 import ./parser
 
@@ -33,6 +34,18 @@ test "a run shows its path, both results and the counts" {
 
 test "a long path is cut short" {
   expect rendered(do_while, "a=1 b=1 n=500").contains("body -> ... (502 blocks in all)\n")
+}
+
+// This is plenty for a small program, and too little to list every block of a long run.
+const little_memory = tasks.Limits { memory: 1 << 20 }
+
+test "several long runs fit in little memory" {
+  code = parser.parse("s:\nif c goto s else d\nd:\nreturn").program
+  report = tasks.isolated(limits: little_memory, () => {
+    render(code, [1, 2, 3].map(c => compare(code, code, Map.of_pairs([("c", c)]), 200_000)))
+  })
+
+  expect report.count("(200,000 blocks in all)") == 3
 }
 
 test "a split edge doesn't use up the steps" {
