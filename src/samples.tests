@@ -1,4 +1,6 @@
+import random
 import tasks
+import ./generated
 import ./optimizer
 import ./parser
 
@@ -37,15 +39,26 @@ test "a long path is cut short" {
 }
 
 // This is plenty for a small program, and too little to list every block of a long run.
-const little_memory = tasks.Limits { memory: 1 << 20 }
+const little_memory = tasks.Limits { memory: 256 << 10 }
 
 test "several long runs fit in little memory" {
   code = parser.parse("s:\nif c goto s else d\nd:\nreturn").program
   report = tasks.isolated(limits: little_memory, () => {
-    render(code, [1, 2, 3].map(c => compare(code, code, Map.of_pairs([("c", c)]), 200_000)))
+    render(code, [1, 2, 3].map(c => compare(code, code, Map.of_pairs([("c", c)]), 50_000)))
   })
 
-  expect report.count("(200,000 blocks in all)") == 3
+  expect report.count("(50,000 blocks in all)") == 3
+}
+
+test "so does any small program's run, wherever it goes and however it ends" (seed: u64) {
+  var rng = random.new(seed)
+  for code in generated.programs_with_loops(seed, count: 1) {
+    new_code = optimizer.optimize(code, :may_not_end).program
+    inputs = generated.random_inputs(edit rng)
+    expect tasks.isolated(limits: little_memory, () => {
+      render(code, [compare(code, new_code, inputs, 50_000)])
+    }) succeeds
+  }
 }
 
 test "a split edge doesn't use up the steps" {
