@@ -187,7 +187,7 @@ your variable, it's also checked that only copies read it, and only once it has 
 
 The report has a row for each block and expression. 3,000 blocks with 1,000 expressions take a few
 seconds, and print 200 MB. 10,000 small loops over a few expressions take about a second, rotated or
-not. A run remembers its path, so the largest `--max-steps` can take 1.5 GB for each sample run. The
+not. A run's memory doesn't grow with its length, so it hardly depends on `--max-steps`. The
 search for sample runs is limited by blocks and not by lines, so an endless loop of 200 assignments
 holds it up for 10 to 25 seconds, which a lower `--max-steps` or a `--run` avoids.
 

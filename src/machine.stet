@@ -7,8 +7,26 @@ pub type Fault = no_value(Text) | division_by_zero | overflow | out_of_steps
 
 pub type Ending = returned(List<Int>) | stopped(Fault)
 
-// `path` has the position of each block that the run entered.
-pub data Run { ending: Ending, path: List<Int>, evaluations: Map<Expression, Int> }
+// The report shows this many blocks of a path.
+const max_blocks_kept = 12
+
+// What's kept of the blocks that a run entered, by their positions. However long the run is, this
+// only grows with the program. `size` and `edges` are of the whole path.
+pub data PathSummary {
+  first_blocks: List<Int> = [],
+  last_block: Int? = none,
+  size: Int = 0,
+  edges: Set<(Int, Int)> = Set(),
+}
+
+fn PathSummary.enter(edit self, at: Int) {
+  if @size < max_blocks_kept { @first_blocks.push(at) }
+  if @last_block is some(from) { @edges.add((from, at)) }
+  @last_block = at
+  @size += 1
+}
+
+pub data Run { ending: Ending, path: PathSummary, evaluations: Map<Expression, Int> }
 
 pub fn Run.count(self, expression: Expression) -> Int { @evaluations.get(expression) else 0 }
 
@@ -112,7 +130,7 @@ fn walk(
   code: Program,
   inputs: Map<Text, Int>,
   max_steps: Int,
-  edit path: List<Int>,
+  edit path: PathSummary,
   edit evaluations: Map<Expression, Int>,
 ) -> List<Int> {
   spec expected = meaning.results_from(code.blocks, 0, SpecMap.of(inputs), max_steps)
@@ -136,7 +154,7 @@ fn walk(
           + meaning.count_from(code.blocks, 0, SpecMap.of(inputs), max_steps, counted)
     }
 
-    path.push(at)
+    path.enter(at)
     block = code.blocks[at]
     assign_all(block.assignments, edit variables, edit evaluations)
     match block.exit {
@@ -165,7 +183,7 @@ pub fn run(code: Program, inputs: Map<Text, Int>, max_steps: Int) -> Run {
     }
   }
 
-  var path = List<Int>(), evaluations = Map<Expression, Int>()
+  var path = PathSummary {}, evaluations = Map<Expression, Int>()
   results = walk(code, inputs, max_steps, edit path, edit evaluations) catch fault {
     return Run { ending: :stopped(fault), path, evaluations }
   }

@@ -1,3 +1,7 @@
+import random
+import ./by_hand
+import ./generated
+import ./listing
 import ./parser
 
 const least = Int.min_value()
@@ -39,8 +43,21 @@ const countdown = "a:\ns = 0\ngoto b\nb:\ns = s + n\nn = n - 1\nif n goto b else
 
 test "a run has its results, its path and a count for each expression" {
   result = run_with(countdown, 3)
-  expect result.ending == :returned([6, 0]) and result.path == [0, 1, 1, 1, 2]
+  expect result.ending == :returned([6, 0]) and result.path.first_blocks == [0, 1, 1, 1, 2]
   expect result.evaluations.values() == [3, 3]
+}
+
+test "a path's summary agrees with the whole path, as it's followed by hand" (seed: u64) {
+  var rng = random.new(seed)
+  for code in generated.programs_with_loops(seed, count: 3) {
+    (inputs, max_steps) = (generated.random_inputs(edit rng), rng.between(1, 40))
+    whole = by_hand.run(listing.plain(code), inputs, max_steps).labels
+    path = run(code, inputs, max_steps).path
+    expect path.size == whole.size
+    expect path.first_blocks.map(at => code.blocks[at].label) == whole.first_items(12)
+    expect Set.of(path.edges.map(((from, to)) => (code.blocks[from].label, code.blocks[to].label)))
+      == Set.of(List.filled_by(whole.size - 1, at => (whole[at], whole[at + 1])))
+  }
 }
 
 test "a run may use its last step, and no more" {

@@ -1,4 +1,5 @@
 import random
+import ./by_hand
 import ./by_the_book
 import ./generated
 import ./listing
@@ -48,6 +49,13 @@ test "the copies, their order and their jumps are those of the definitions" (see
   }
 }
 
+// The machine only keeps the start of a path, so this follows it by hand.
+fn whole_path(code: Program, inputs: Map<Text, Int>, max_steps: Int) -> List<Int> {
+  by_hand.run(listing.plain(code), inputs, max_steps).labels.map(label => {
+    code.blocks.find_where(block => block.label == label) else panic("it's in the listing")
+  })
+}
+
 test "rotating alone changes no run, whether or not it completes" (seed: u64) {
   var rng = random.new(seed)
   for code in generated.programs_with_loops(seed, count: 3) {
@@ -56,9 +64,10 @@ test "rotating alone changes no run, whether or not it completes" (seed: u64) {
       inputs = generated.random_inputs(edit rng)
       (before, after) = (machine.run(code, inputs, 40), machine.run(new_code, inputs, 40))
       expect after.ending == before.ending and after.evaluations == before.evaluations
-      expect after.path.map(at => origins[at].at) == before.path
-      expect after.path.map(at => new_code.blocks[at].assignments)
-        == before.path.map(at => code.blocks[at].assignments)
+      (path, new_path) = (whole_path(code, inputs, 40), whole_path(new_code, inputs, 40))
+      expect new_path.map(at => origins[at].at) == path
+      expect new_path.map(at => new_code.blocks[at].assignments)
+        == path.map(at => code.blocks[at].assignments)
     }
   }
 }

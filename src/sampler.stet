@@ -52,8 +52,7 @@ type Coverage { edges: Set<(Int, Int)> = Set(), savings: Set<Expression> = Set()
 // Returns whether the sample took a new edge, or saved work on a new expression.
 fn Coverage.add(edit self, sample: Sample) -> Bool {
   had = @edges.size + @savings.size
-  path = sample.before.path
-  for at in 1..path.size { @edges.add((path[at - 1], path[at])) }
+  @edges.add_all(sample.before.path.edges)
   for expression, count in sample.before.evaluations {
     if sample.after.count(expression) < count { @savings.add(expression) }
   }

@@ -17,7 +17,7 @@ test "an input is a variable that some path reads before it's assigned" {
 }
 
 test "the runs take each road once" {
-  paths = picked(killed).map(sample => sample.before.path)
+  paths = picked(killed).map(sample => sample.before.path.first_blocks)
   expect paths.sorted() == [[0, 1, 2, 3, 4], [0, 1, 4], [0, 5]]
 }
 
@@ -45,8 +45,11 @@ test "if no run completes, one of them is shown" {
 test "tries that never end don't hide the runs that complete" {
   waits = "u:\nif a goto u else v\nv:\nif b goto v else w\nw:\nif c goto w else z\n"
     + "z:\nx = p + q\ny = p + q\nreturn y"
-  expect picked(waits, max_steps: 100_000).map(sample => sample.before.path) == [[0, 1, 2, 3, 4]]
-  expect picked(endless, max_steps: 2_000_000).map(sample => sample.before.path).sorted()
+  expect picked(waits, max_steps: 100_000).map(sample => sample.before.path.first_blocks)
+    == [[0, 1, 2, 3, 4]]
+  expect picked(endless, max_steps: 2_000_000)
+      .map(sample => sample.before.path.first_blocks)
+      .sorted()
     == [[0, 1, 2, 3], [0, 2, 3]]
 }
 
@@ -81,8 +84,7 @@ test "each run is a real one of both programs, and shows something new" (seed: u
 
       expect sample.after == machine.run(new_code, sample.inputs, 40)
       had = shown.size
-      path = sample.before.path
-      for step in 1..path.size { shown.add("edge {path[step - 1]} {path[step]}") }
+      for (from, to) in sample.before.path.edges { shown.add("edge {from} {to}") }
       for at, expression in code.expressions() {
         if sample.after.count(expression) < sample.before.count(expression) {
           shown.add("saves {at}")
@@ -107,7 +109,7 @@ fn maze(edit rng: random.Rng) -> Program {
   parser.parse(source + "b{count}:\nreturn").program
 }
 
-fn completed_paths(code: Program, max_steps: MaxSteps) -> List<List<Int>> {
+fn completed_paths(code: Program, max_steps: MaxSteps) -> List<machine.PathSummary> {
   pick_samples(code, optimizer.optimize(code, :may_not_end).program, max_steps)
     .filter(sample => sample.before.ending is :returned(_))
     .map(sample => sample.before.path)
@@ -118,10 +120,8 @@ test "allowing more steps never loses a road that was shown" (seed: u64) {
   code = maze(edit rng)
   longer = completed_paths(code, max_steps: if rng.chance(0.5) { 100_000 } else { 2_000_000 })
   for path in completed_paths(code, max_steps: 20) {
-    for step in 1..path.size {
-      expect longer.size == 6 or any other in longer {
-        any at in 1..other.size { other[at - 1..at + 1] == path[step - 1..step + 1] }
-      }
+    for edge in path.edges {
+      expect longer.size == 6 or longer.any(other => other.edges.has(edge))
     }
   }
 }

@@ -1,16 +1,14 @@
 // Runs the old program and the new one on the same inputs, and prints what each did.
 import unicode
 import ./listing
-import ./machine { Ending, Run }
+import ./machine { Ending, PathSummary, Run }
 import ./program { Program }
 
-// A run remembers its path, so its length has to fit in memory.
 pub type MaxSteps = Int where 1 <= it <= 100_000_000
 
 pub data Sample { inputs: Map<Text, Int>, before: Run, after: Run }
 pub data BadInputs { message: Text }
 
-const max_path_shown = 12
 const separators = ascii_set(" ,")
 
 // Reads values such as "a=1 b=-2" or "a=1,b=-2", for some of these variables.
@@ -57,9 +55,9 @@ fn describe_ending(run: Run) -> Text {
   }
 }
 
-fn describe_path(code: Program, path: [Int]) -> Text {
-  shown = path.first_items(max_path_shown).map(at => code.blocks[at].label).join(" -> ")
-  if path.size <= max_path_shown { return shown }
+fn describe_path(code: Program, path: PathSummary) -> Text {
+  shown = path.first_blocks.map(at => code.blocks[at].label).join(" -> ")
+  if path.size == path.first_blocks.size { return shown }
   "{shown} -> ... ({path.size.with_commas()} blocks in all)"
 }
 
