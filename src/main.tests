@@ -170,6 +170,22 @@ test "the whole output, for loops of each shape and for values kept in my variab
   })
 }
 
+test "the report ends with the edges that the picked runs miss" with scenarios {
+  (name, options) = each(
+    ("missed_saving", ""),
+    ("missed_return", ""),
+    ("missed_but_given", "--run a=7,b=6,n=6"),
+    ("missed_many", "--rotate-loops"),
+    ("missed_no_inputs", ""),
+    ("missed_after_long_path", "--rotate-loops"),
+  )
+
+  with_tool(() => {
+    expect run_command("{options} -", input: golden_file("{name}.txt"))
+      == CommandResult { exit_code: 0, stdout: golden_file("{name}.out") }
+  })
+}
+
 const hint = "A loop's test holds it back. With --rotate-loops, it's evaluated less often.\n"
 
 test "the hint about rotating comes after the one about endless loops" with scenarios {
