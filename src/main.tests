@@ -309,6 +309,66 @@ test "so does a run with --reuse-variables" (seed: u64) with scenarios {
   })
 }
 
+// Returns the inputs in each run's heading.
+fn shown_inputs(output: Str) -> List<Map<Text, Int>> {
+  output.lines().filter(line => line.starts_with("--- run ")).map(heading => {
+    var inputs = Map<Text, Int>()
+    for word in heading.words() {
+      if word.cut('=') is (name, some(digits)) {
+        inputs[name] = digits.to_int() else panic("a value is a number")
+      }
+    }
+
+    inputs
+  })
+}
+
+// Returns each edge out of a branch in this text, in the order that they're written.
+fn written_branch_edges(source: Str) -> List<(Text, Text)> {
+  var edges = List<(Text, Text)>(), label = ""
+  for line in source.lines() {
+    if line.strip_suffix(":") is some(name) { label = name }
+    if line.words().list() is ["if", _, "goto", yes, "else", no] {
+      for to in [yes, no] { edges.push_unique((label, to)) }
+    }
+  }
+
+  edges
+}
+
+// Follows each run that the command picks through the student's text, to see which edges are left.
+fn check_missed_edges(source: Str, flags: Str, max_steps: Int) {
+  result = run_command("{flags}--max-steps {max_steps} -", input: source)
+  added_steps = Int(result.stdout.contains("NEW PROGRAM\n\nstart:"))
+  var missed = written_branch_edges(source)
+  missed.retain(((from, _)) => not result.stderr.contains("no path reaches {from},"))
+  for inputs in shown_inputs(result.stdout) {
+    path = by_hand.run(source, inputs, max_steps - added_steps).labels
+    for at in 1..path.size { missed.retain(edge => edge != (path[at - 1], path[at])) }
+  }
+
+  if missed.is_empty() or result.stdout.contains("--- run 1: no inputs ---") {
+    expect not result.stdout.contains("No run above") and not result.stdout.ends_with("\n\n")
+    return
+  }
+
+  listed = missed.first_items(5).map(((from, to)) => "{from} -> {to}").join(", ")
+  rest = if missed.size > 5 { " and {missed.size - 5} more" } else { "" }
+  expect result.stdout.split_text("\n\n").last()
+    == "No run above takes {listed}{rest}. Use --run to try other inputs.\n"
+}
+
+test "each edge out of a branch is on a picked run's path, or is said not to be" (seed: u64)
+    with scenarios {
+  with_tool(() => {
+    var rng = random.new(seed)
+    for flags in ["", "--rotate-loops "] {
+      check_missed_edges(generated.random_source(edit rng, 12), flags, rng.between(1, 30))
+      check_missed_edges(generated.while_source(edit rng, 5), flags, rng.between(1, 30))
+    }
+  })
+}
+
 // Leaves out the new program, and the names of the variables that values are reused from.
 fn apart_from_storage(output: Str) -> List<Text> {
   opening = output.split_text("\nNEW PROGRAM\n")[0]
