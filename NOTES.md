@@ -18,7 +18,7 @@
 5. Every repeat that can safely be removed is removed, and calculations go as late as that allows.
 6. What's printed is true: the tables describe my program (the rotated one, with `--rotate-loops`),
    the new program can be read back in, and the counts come from really running both. The "before"
-   run is what my own text does.
+   run is what my own text does. No shown run takes an edge that's said to be missed.
 7. Rotating alone changes no run: it does the same assignments in the same order and number of steps,
    and ends the same way.
 8. With `--rotate-loops`, no completed run evaluates any expression more often than without it, and
@@ -50,6 +50,10 @@
   takes a new edge or saves work on a new expression. If none completes, one that doesn't is shown.
 - The search tries 300 sets of inputs, each for 1,000 steps. Those still running get ten times as
   many, and so on up to `--max-steps`. A round ends after 2,000,000 steps, so it can miss a long run.
+- With no `--run`, the report ends by naming each edge out of a branch that's on no shown run's whole
+  path, completed or not. It has my labels, in block order, `goto` before `else`, each edge once, and
+  after five just a count. A branch in a block that was left out isn't named, and a run that's out of
+  steps hasn't taken the edge out of its last block. Nothing is added if the program has no inputs.
 - `--run` refuses a variable that's nowhere in the program's text. It may leave out an input, which
   stops the run only if it's read.
 

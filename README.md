@@ -55,6 +55,17 @@ ending, each on its own line. `#` starts a comment.
 A variable that's read before it's assigned is an input. Numbers have 64 bits, and `/` rounds toward
 0. A run stops without completing if it overflows, divides by zero or reads a variable with no value.
 
+## Sample runs
+
+With no `--run`, the command tries 300 sets of small inputs, and shows up to six runs that complete.
+**These picks can miss a road.** If `left` needs `n` to equal a variable that holds 100, no try goes
+there, so the runs may save nothing, or may all look endless. The report then ends with the edges out
+of your branches that no shown run takes, unless the program has no inputs:
+
+    No run above takes entry -> left. Use --run to try other inputs.
+
+That doesn't say whether any input would take them.
+
 ## Getting a calculation out of a while loop
 
 In examples/while.txt, `a / b` never changes, and still it stays in the loop. The body may never run,

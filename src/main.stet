@@ -55,6 +55,7 @@ fn report(parsed: Tidied, options: Options) -> Text {
     given_inputs.map(inputs => samples.compare(code, new_code, inputs, options.max_steps))
   }
 
+  missed = if given_inputs.is_empty() { sampler.describe_missed(code, runs) } else { "" }
   opening = if options.rotate_loops { rotated_section(analyzed, repeats) } else { "" }
   held_back: Set<Expression> = if options.rotate_loops {
     Set()
@@ -65,7 +66,7 @@ fn report(parsed: Tidied, options: Options) -> Text {
   variables = merged?.variables else Map()
   "{opening}ANALYSIS\n\n{tables.render(analyzed, optimized, loops, held_back, variables)}"
     + "\nNEW PROGRAM\n\n{new_program}"
-    + "\nSAMPLE RUNS\n{samples.render(code, runs)}"
+    + "\nSAMPLE RUNS\n{samples.render(code, runs)}{missed}"
 }
 
 // Prints the message on standard error, with any control characters escaped, and returns the code.

@@ -117,14 +117,15 @@ test "--program-only prints the report's new program, with either view of loops"
   })
 }
 
-test "giving the picked inputs with --run prints the same report" with scenarios {
+test "giving the picked inputs with --run prints the same, but for what they miss" with scenarios {
   options = "{each("", "--assume-loops-end ")}--max-steps 9"
   with_tool(() => {
     picked = run_command("{options} -", input: endless).stdout
     headings = picked.lines().filter(line => line.starts_with("--- run "))
     expect headings.size == 2
     runs = headings.map(line => "--run {line.words().filter(word => word.has('=')).join(",")}")
-    expect run_command("{options} {runs.join(" ")} -", input: endless).stdout == picked
+    given = run_command("{options} {runs.join(" ")} -", input: endless).stdout
+    expect picked == "{given}\nNo run above takes spin -> spin. Use --run to try other inputs.\n"
   })
 }
 

@@ -8,6 +8,7 @@ import ./samples { MaxSteps, Sample }
 
 const max_samples = 6
 const max_tries = 300
+const max_edges_listed = 5
 
 // A round of the search stops early if its runs are long, as they are in a loop that never ends.
 const round_budget = 2_000_000
@@ -113,4 +114,25 @@ pub fn pick_samples(original: Program, optimized: Program, max_steps: MaxSteps) 
   } else {
     kept
   }
+}
+
+// Returns each edge out of a branch that none of these runs took, in the order that it's written.
+fn missed_edges(code: Program, shown: [Sample]) -> List<(Int, Int)> {
+  code.edges().filter(edge => {
+    code.blocks[edge.0].exit is :branch(_, _, _)
+      and not shown.any(sample => sample.before.path.edges.has(edge))
+  })
+}
+
+// Returns what ends the report after the runs that were picked. That's nothing if they miss no
+// edge, or if the program has no inputs to vary.
+pub fn describe_missed(code: Program, picked: [Sample]) -> Text {
+  missed = missed_edges(code, picked)
+  if missed.is_empty() or picked.all(sample => sample.inputs.is_empty()) { return "" }
+
+  listed = missed.first_items(max_edges_listed)
+    .map(((from, to)) => "{code.blocks[from].label} -> {code.blocks[to].label}")
+  rest_count = missed.size - listed.size
+  rest = if rest_count > 0 { " and {rest_count.with_commas()} more" } else { "" }
+  "\nNo run above takes {listed.join(", ")}{rest}. Use --run to try other inputs.\n"
 }
