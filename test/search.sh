@@ -17,3 +17,44 @@ for option in "" --rotate-loops; do
   timeout 15 "$PROGRAM" loops $option > out
   grep -Eq '^--- run 1: a=\S+ b=\S+ n=\S+ ---$' out
 done
+
+# Writes 20,000 diamonds in a row. $1 is the lines before each branch, $2 those on its left road and
+# $3 those where it joins. $4 is what the last block does for each. An @ is the diamond's number.
+diamonds() {
+  awk -v top="$1" -v left="$2" -v join="$3" -v last="$4" '
+    function numbered(lines, j) { gsub("@", j, lines); return lines }
+    BEGIN {
+      for (j = 0; j < 20000; j++) {
+        printf "top%d:\n%s\nif c goto left%d else join%d\n", j, numbered(top, j), j, j
+        printf "left%d:\n%s\ngoto join%d\n", j, numbered(left, j), j
+        printf "join%d:\n%s\ngoto top%d\n", j, numbered(join, j), j + 1
+      }
+      print "top20000:"
+      for (j = 0; j < 20000; j++) print numbered(last, j)
+      print "return"
+    }' > program
+}
+
+# Expects the program's $1 inputs to be found promptly.
+has_inputs() {
+  timeout 15 "$PROGRAM" program --max-steps 9 > out
+  test "$(grep '^--- run 1:' out | tr -cd = | wc -c)" -eq "$1"
+}
+
+# Many variables don't hold the search up, wherever they're assigned and however far off they're read.
+diamonds 'v@ = 1' 'w@ = 1' '' ''; has_inputs 1
+diamonds 'v@ = 1' 'w@ = v@' 'x@ = v@' ''; has_inputs 1
+diamonds 'v@ = 1\nw@ = 1' 'v@ = 2' '' 'x = v@\nx = w@'; has_inputs 1
+diamonds '' 'v@ = 1' '' 'x = v@'; has_inputs 20001
+diamonds '' '' '' 'x = v@'; has_inputs 20001
+diamonds '' '' '' 'v@ = c\nw@ = v@\nx@ = w@\ny@ = x@\nz@ = y@'; has_inputs 1
+
+# Nor do they in a row of blocks that can be entered at either end, and followed in both directions.
+awk 'BEGIN {
+  print "entry:\nif c goto b0 else b30000\nb0:\nv0 = 1\ngoto b1"
+  for (j = 1; j < 30000; j++) {
+    printf "b%d:\nv%d = v%d\nif c goto b%d else b%d\n", j, j, j - 1, j + 1, j - 1
+  }
+  print "b30000:\nif c goto b29999 else done\ndone:\nreturn"
+}' > program
+has_inputs 30000
