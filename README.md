@@ -198,7 +198,7 @@ your variable, it's also checked that only copies read it, and only once it has 
 
 The report has a row for each block and expression. 3,000 blocks with 1,000 expressions take a few
 seconds, and print 200 MB. 10,000 small loops over a few expressions take about a second, rotated or
-not. A run's memory doesn't grow with its length, so it hardly depends on `--max-steps`. The
+not, even if each has its own variables. A run's memory doesn't grow with its length, so it hardly depends on `--max-steps`. The
 search for sample runs is limited by blocks and not by lines, so an endless loop of 200 assignments
 holds it up for 10 to 25 seconds, which a lower `--max-steps` or a `--run` avoids.
 

@@ -50,14 +50,14 @@ pub fn Assignment.evaluates(self, expression: Expression) -> Bool {
 // An assignment kills an expression if it assigns to one of its operands.
 pub fn Assignment.kills(self, expression: Expression) -> Bool { expression.reads(@target) }
 
-fn Value.operands(self) -> List<Operand> {
+pub fn Value.operands(self) -> List<Operand> {
   match self {
     :operand(operand) => [operand]
     :expression(expression) => [expression.left, expression.right]
   }
 }
 
-fn Exit.operands(self) -> List<Operand> {
+pub fn Exit.operands(self) -> List<Operand> {
   match self {
     :jump(_) => []
     :branch(condition, _, _) => [condition]

@@ -17,12 +17,7 @@ const round_budget = 2_000_000
 const first_limit = 1000
 
 // Returns the variables that some path reads before it assigns to them.
-fn input_names(code: Program) -> List<Text> {
-  program.variables_in(code.blocks)
-    .keys()
-    .sorted()
-    .filter(name => { liveness.at_starts(code.blocks, name)[0] })
-}
+fn input_names(code: Program) -> List<Text> { liveness.inputs(code.blocks).sorted() }
 
 fn numbers_in(code: Program) -> List<Int> {
   var numbers = Set<Int>()
