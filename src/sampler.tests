@@ -1,3 +1,4 @@
+import tasks
 import ./generated
 import ./machine
 import ./optimizer
@@ -66,6 +67,16 @@ test "no more than six runs are picked" {
   }
 
   expect picked(source + "b9:\ngoto out\nout:\nreturn").size == 6
+}
+
+test "the tries take little more memory than their numbers, however many inputs there are" {
+  input_count = each(200, 1000)
+  source = "e:\nreturn {List.filled_by(input_count, at => "v{at}").join(", ")}"
+  numbers_size = 8 * max_tries * input_count
+  expect tasks.isolated(
+    limits: tasks.Limits { memory: 3 * numbers_size },
+    () => picked(source).size,
+  ) == 1
 }
 
 // The end of the report for a program with this many branches, which no run goes past.
