@@ -56,21 +56,26 @@ fn Coverage.add(edit self, sample: Sample) -> Bool {
   @edges.size + @savings.size > had
 }
 
-// Returns the inputs to try. The first try has no zeros, which make for a dull first example.
-fn tries(code: Program) -> List<Map<Text, Int>> {
+// The inputs to try. Each item of `values` is one try, and has a number for each name.
+type Tries { names: List<Text>, values: List<List<Int>> }
+
+// The first try has no zeros, which make for a dull first example.
+fn Tries.new(code: Program) -> Tries {
   names = input_names(code)
   numbers = numbers_in(code)
-  var rng = random.new(1), all = List<Map<Text, Int>>()
-  for attempt in 0..if names.is_empty() { 1 } else { max_tries } {
-    var inputs = Map<Text, Int>()
-    for name in names {
-      inputs[name] = if attempt == 0 { rng.between(2, 9) } else { pick_value(edit rng, numbers) }
-    }
+  var rng = random.new(1)
+  values = List.filled_by(if names.is_empty() { 1 } else { max_tries }, attempt => {
+    names.map(_ => if attempt == 0 { rng.between(2, 9) } else { pick_value(edit rng, numbers) })
+  })
 
-    all.push(inputs)
-  }
+  Tries { names, values }
+}
 
-  all
+fn Tries.inputs(self, attempt: Int) -> Map<Text, Int> {
+  var inputs = Map<Text, Int>()
+  for at, name in @names { inputs[name] = @values[attempt][at] }
+
+  inputs
 }
 
 // Returns completed runs. If it finds none, it returns one that shows what goes wrong.
@@ -78,12 +83,14 @@ fn tries(code: Program) -> List<Map<Text, Int>> {
 // Each round gives the unfinished tries ten times as many steps as the last did. So tries that
 // never end can't use up the budget before the short ones have had their turn.
 pub fn pick_samples(original: Program, optimized: Program, max_steps: MaxSteps) -> List<Sample> {
-  all_tries = tries(original)
-  var waiting = copy all_tries, limit: Int = min(first_limit, max_steps)
+  tries = Tries(original)
+  var waiting = List.filled_by(tries.values.size, attempt => attempt)
+  var limit: Int = min(first_limit, max_steps)
   var coverage = Coverage {}, kept = List<Sample>()
   loop {
-    var unfinished = List<Map<Text, Int>>(), steps = 0
-    for inputs in waiting {
+    var unfinished = List<Int>(), steps = 0
+    for attempt in waiting {
+      inputs = tries.inputs(attempt)
       run = machine.run(original, inputs, limit)
       match run.ending {
         :returned(_) => {
@@ -91,7 +98,7 @@ pub fn pick_samples(original: Program, optimized: Program, max_steps: MaxSteps) 
           if coverage.add(sample) or kept.is_empty() { kept.push(sample) }
           if kept.size == max_samples { return kept }
         }
-        :stopped(:out_of_steps) => unfinished.push(inputs)
+        :stopped(:out_of_steps) => unfinished.push(attempt)
         :stopped(_) => {}
       }
 
@@ -105,7 +112,7 @@ pub fn pick_samples(original: Program, optimized: Program, max_steps: MaxSteps) 
   }
 
   if kept.is_empty() {
-    [samples.compare(original, optimized, all_tries[0], max_steps)]
+    [samples.compare(original, optimized, tries.inputs(0), max_steps)]
   } else {
     kept
   }
