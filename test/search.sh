@@ -58,3 +58,13 @@ awk 'BEGIN {
   print "b30000:\nif c goto b29999 else done\ndone:\nreturn"
 }' > program
 has_inputs 30000
+
+# Writes $1 different calculations.
+calculations() {
+  awk -v count="$1" 'BEGIN { for (i = 0; i < count; i++) printf "x%d = a + %d\n", i, i }'
+}
+
+# An endless loop with a long body is still shown with all of its steps.
+{ echo 'spin:'; calculations 200; echo 'goto spin'; } > program
+timeout 15 "$PROGRAM" program > out
+grep -q '^before  is still running after 100,000 blocks' out
