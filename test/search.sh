@@ -68,3 +68,22 @@ calculations() {
 { echo 'spin:'; calculations 200; echo 'goto spin'; } > program
 timeout 15 "$PROGRAM" program > out
 grep -q '^before  is still running after 100,000 blocks' out
+
+# Writes a program that only gets past its loop at once if p, q and r are all 0, as few tries have
+# them. The loop has $1 calculations and then the lines $2, and is left when n is 0.
+rare_way_past() {
+  printf 'e:\nn = 50000\nif p goto spin else f\nf:\nif q goto spin else g\n'
+  printf 'g:\nif r goto spin else past\npast:\nreturn 1\nspin:\n'
+  calculations "$1"
+  printf '%b\nif n goto spin else late\nlate:\nreturn 2\n' "$2"
+}
+
+# However long a loop's body is, its tries neither hold up the search nor hide the short run. That's
+# so whether they repeat themselves, count for ever, end at last, or stop at a fault at last.
+for lines in 30 300 3000; do
+  for step in 'n = 1' 'n = n + 1' 'n = n - 1' 'n = n - 1\nx = 1 / n'; do
+    rare_way_past "$lines" "$step" > program
+    timeout 15 "$PROGRAM" program > out
+    grep -q '^path    e -> f -> g -> past$' out
+  done
+done
