@@ -47,9 +47,10 @@
   aren't shown for a run that didn't complete.
 - The new program gets twice `--max-steps`, since a split edge is a step, unless the old one ran out.
 - With no `--run`, up to six completed runs are picked, always the same ones. Each after the first
-  takes a new edge or saves work on a new expression. If none completes, one that doesn't is shown.
+  takes a new edge or saves work on a new expression. If none is found, the first try is shown.
 - The search tries 300 sets of inputs, each for 1,000 steps. Those still running get ten times as
   many, and so on up to `--max-steps`. A round ends after 2,000,000 steps, so it can miss a long run.
+  A try that's past README.md's limit on lines counts as still running, and as using all of its steps.
 - With no `--run`, the report ends by naming each edge out of a branch that's on no shown run's whole
   path, completed or not. It has my labels, in block order, `goto` before `else`, each edge once, and
   after five just a count. A branch in a block that was left out isn't named, and a run that's out of

@@ -66,6 +66,13 @@ of your branches that no shown run takes, unless the program has no inputs:
 
 That doesn't say whether any input would take them.
 
+**The search also gives up on tries that run long.** It goes in rounds, which give a try 1,000 blocks,
+then 10,000, and so on up to `--max-steps`. A round ends after 2,000,000 blocks in all. It limits lines
+too, counting assignments and endings. Each try may run as many as your program has, and 30,000 more.
+Beyond that, a round's tries share 10,000,000 lines, and five more for each block that it gives a try.
+So a try that completes within 1,000 blocks and 30,000 lines is never hidden by endless ones, but a
+longer one can be. None of these limits applies to a `--run`.
+
 ## Getting a calculation out of a while loop
 
 In examples/while.txt, `a / b` never changes, and still it stays in the loop. The body may never run,
@@ -198,9 +205,9 @@ your variable, it's also checked that only copies read it, and only once it has 
 
 The report has a row for each block and expression. 3,000 blocks with 1,000 expressions take a few
 seconds, and print 200 MB. 10,000 small loops over a few expressions take about a second, rotated or
-not, even if each has its own variables. A run's memory doesn't grow with its length, so it hardly depends on `--max-steps`. The
-search for sample runs is limited by blocks and not by lines, so an endless loop of 200 assignments
-holds it up for 10 to 25 seconds, which a lower `--max-steps` or a `--run` avoids.
+not, even if each has its own variables. A run's memory doesn't grow with its length, but its time does.
+An endless loop of 200 assignments is reported in about 2 seconds. Half of that goes on the run that's
+shown, which always gets all of `--max-steps`.
 
 ## The code
 

@@ -1,6 +1,6 @@
 // Runs a program, and counts the expressions that it evaluates.
 import ./meaning
-import ./program { Assignment, Expression, Operand, Operator, Program }
+import ./program { Assignment, Block, Expression, Operand, Operator, Program }
 
 // Why a run stopped before it returned.
 pub type Fault = no_value(Text) | division_by_zero | overflow | out_of_steps
@@ -11,19 +11,21 @@ pub type Ending = returned(List<Int>) | stopped(Fault)
 const max_blocks_kept = 12
 
 // What's kept of the blocks that a run entered, by their positions. However long the run is, this
-// only grows with the program. `size` and `edges` are of the whole path.
+// only grows with the program. `size`, `line_count` and `edges` are of the whole path.
 pub data PathSummary {
   first_blocks: List<Int> = [],
   last_block: Int? = none,
   size: Int = 0,
+  line_count: Int = 0,
   edges: Set<(Int, Int)> = Set(),
 }
 
-fn PathSummary.enter(edit self, at: Int) {
+fn PathSummary.enter(edit self, at: Int, block: Block) {
   if @size < max_blocks_kept { @first_blocks.push(at) }
   if @last_block is some(from) { @edges.add((from, at)) }
   @last_block = at
   @size += 1
+  @line_count += block.line_count()
 }
 
 pub data Run { ending: Ending, path: PathSummary, evaluations: Map<Expression, Int> }
@@ -130,11 +132,13 @@ fn walk(
   code: Program,
   inputs: Map<Text, Int>,
   max_steps: Int,
+  max_lines: Int?,
   edit path: PathSummary,
   edit evaluations: Map<Expression, Int>,
 ) -> List<Int> {
   spec expected = meaning.results_from(code.blocks, 0, SpecMap.of(inputs), max_steps)
-  claim if succeeds { expected is some(all) and all == result } else { expected is none }
+  claim if succeeds { expected is some(all) and all == result }
+  claim if fails and max_lines is none { expected is none }
   claim if succeeds {
     every counted: Expression {
       (evaluations.get(counted) else 0)
@@ -154,8 +158,9 @@ fn walk(
           + meaning.count_from(code.blocks, 0, SpecMap.of(inputs), max_steps, counted)
     }
 
-    path.enter(at)
     block = code.blocks[at]
+    if max_lines is some(most) and path.line_count + block.line_count() > most { break }
+    path.enter(at, block)
     assign_all(block.assignments, edit variables, edit evaluations)
     match block.exit {
       :jump(to) => at = to
@@ -167,12 +172,13 @@ fn walk(
   fail Fault.out_of_steps
 }
 
-// A step is one visit to a block.
-pub fn run(code: Program, inputs: Map<Text, Int>, max_steps: Int) -> Run {
+// A step is one visit to a block. A run is also out of steps if its next block would take it past
+// `max_lines`.
+pub fn run(code: Program, inputs: Map<Text, Int>, max_steps: Int, max_lines: Int? = none) -> Run {
   spec expected = meaning.results_from(code.blocks, 0, SpecMap.of(inputs), max_steps)
   claim if result.ending is :returned(results) {
     expected is some(all) and all == results
-  } else {
+  } else if max_lines is none {
     expected is none
   }
 
@@ -184,7 +190,7 @@ pub fn run(code: Program, inputs: Map<Text, Int>, max_steps: Int) -> Run {
   }
 
   var path = PathSummary {}, evaluations = Map<Expression, Int>()
-  results = walk(code, inputs, max_steps, edit path, edit evaluations) catch fault {
+  results = walk(code, inputs, max_steps, max_lines, edit path, edit evaluations) catch fault {
     return Run { ending: :stopped(fault), path, evaluations }
   }
 

@@ -65,6 +65,14 @@ test "a run may use its last step, and no more" {
   expect run_with(countdown, 3, max_steps: 4).ending == :stopped(:out_of_steps)
 }
 
+test "a run may use its last line, and enters no block that it hasn't the lines for" {
+  code = parser.parse(countdown).program
+  inputs: Map<Text, Int> = Map.of_pairs([("n", 3)])
+  expect run(code, inputs, 100, max_lines: 12) == run(code, inputs, 100)
+  expect run(code, inputs, 100, max_lines: 11) == run(code, inputs, 4)
+  expect run(code, inputs, 100, max_lines: 10) == run(code, inputs, 3)
+}
+
 test "a run stops at a fault" {
   expect run_with("a:\nx = 1 / n\nreturn", 0).ending == :stopped(:division_by_zero)
   expect run_with("a:\nx = n + 1\nreturn", greatest).ending == :stopped(:overflow)

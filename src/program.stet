@@ -25,6 +25,9 @@ pub type Exit = jump(Int) | branch(Operand, Int, Int) | finish(List<Operand>)
 
 pub data Block { label: Text, assignments: List<Assignment>, exit: Exit }
 
+// Counts its assignments and its ending.
+pub fn Block.line_count(self) -> Int { @assignments.size + 1 }
+
 // A run starts at the first block. No jump leads back there, so every other block has an edge
 // before it on which to place a calculation.
 pub data Program { blocks: List<Block> }

@@ -16,6 +16,11 @@ const round_budget = 2_000_000
 // Every try can take this many steps within one round's budget.
 const first_limit = 1000
 
+// A block can be any length, so the search limits lines as well as steps. In each round, every try
+// may run the program's own number of lines and `per_try` more. Beyond that, the tries share
+// `per_step` lines for each step that the round could take.
+pub data LineLimits { per_try: Int = 30_000, per_step: Int = 5 }
+
 // Returns the variables that some path reads before it assigns to them.
 fn input_names(code: Program) -> List<Text> { liveness.inputs(code.blocks).sorted() }
 
@@ -78,20 +83,28 @@ fn Tries.inputs(self, attempt: Int) -> Map<Text, Int> {
   inputs
 }
 
-// Returns completed runs. If it finds none, it returns one that shows what goes wrong.
+// Returns completed runs. If it finds none, it returns the first try, to show what goes wrong.
 //
 // Each round gives the unfinished tries ten times as many steps as the last did. So tries that
 // never end can't use up the budget before the short ones have had their turn.
-pub fn pick_samples(original: Program, optimized: Program, max_steps: MaxSteps) -> List<Sample> {
+pub fn pick_samples(
+  original: Program,
+  optimized: Program,
+  max_steps: MaxSteps,
+  lines: LineLimits = LineLimits {},
+) -> List<Sample> {
   tries = Tries(original)
+  own_lines = original.blocks.sum(block => block.line_count()) + lines.per_try
   var waiting = List.filled_by(tries.values.size, attempt => attempt)
   var limit: Int = min(first_limit, max_steps)
   var coverage = Coverage {}, kept = List<Sample>()
   loop {
     var unfinished = List<Int>(), steps = 0
+    var shared_lines = lines.per_step * (round_budget + limit)
     for attempt in waiting {
       inputs = tries.inputs(attempt)
-      run = machine.run(original, inputs, limit)
+      run = machine.run(original, inputs, limit, own_lines + shared_lines)
+      shared_lines -= max(run.path.line_count - own_lines, 0)
       match run.ending {
         :returned(_) => {
           sample = samples.compare(original, optimized, inputs, max_steps)
@@ -102,7 +115,9 @@ pub fn pick_samples(original: Program, optimized: Program, max_steps: MaxSteps) 
         :stopped(_) => {}
       }
 
-      steps += run.path.size
+      // A try that's out of lines is charged all of its steps, so that the round reaches the same
+      // tries as it would have if that one had run on.
+      steps += if run.ending is :stopped(:out_of_steps) { limit } else { run.path.size }
       if steps >= round_budget { break }
     }
 

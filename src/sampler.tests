@@ -151,3 +151,24 @@ test "allowing more steps never loses a road that was shown" (seed: u64) {
     }
   }
 }
+
+fn picked_within(code: Program, max_steps: MaxSteps, lines: LineLimits) -> List<Sample> {
+  pick_samples(code, optimizer.optimize(code, :may_not_end).program, max_steps, lines)
+}
+
+test "giving up on endless tries changes no pick, however soon that is" (seed: u64) {
+  var rng = random.new(seed)
+  code = maze(edit rng)
+  max_steps: MaxSteps = if rng.chance(0.5) { 50 } else { 20_000 }
+  expect picked_within(code, max_steps, LineLimits { per_try: rng.below(100), per_step: 0 })
+    == picked_within(code, max_steps, LineLimits {})
+}
+
+test "a long try is picked just if its own lines or the shared ones are enough" {
+  source = "e:\nn = 100\nif c goto l else z\nl:\nn = n - 1\nif n goto l else z\nz:\nreturn"
+  code = parser.parse(source).program
+
+  // The program has 5 lines, and the long run takes 203.
+  (per_try, per_step, run_count) = each((198, 0, 2), (197, 0, 1), (0, 1, 2))
+  expect picked_within(code, 1000, LineLimits { per_try, per_step }).size == run_count
+}
