@@ -187,6 +187,18 @@ test "the report ends with the edges that the picked runs miss" with scenarios {
   })
 }
 
+test "two endings that differ are explained, and two that agree aren't" with scenarios {
+  (name, options) = each(
+    ("other_fault", "-r a=1,b=0,c=0,k=9223372036854775807 -r a=1,b=0,c=0,k=1 -r a=1,c=0"),
+    ("endless_to_fault", "--assume-loops-end -r a=1,b=0,c=0,d=1 -r a=1,b=1,c=0,d=1"),
+  )
+
+  with_tool(() => {
+    expect run_command("{options} -", input: golden_file("{name}.txt"))
+      == CommandResult { exit_code: 0, stdout: golden_file("{name}.out") }
+  })
+}
+
 const hint = "A loop's test holds it back. With --rotate-loops, it's evaluated less often.\n"
 
 test "the hint about rotating comes after the one about endless loops" with scenarios {
