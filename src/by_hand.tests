@@ -2,7 +2,8 @@
 // parser or the machine, and expects a space around each operator.
 
 // `ending` is in the report's words, and `counts` has each expression as it's written.
-pub data Outcome { ending: Text, labels: List<Text>, counts: Map<Text, Int> }
+// `last_line` is the one that the run ended at, with its comment.
+pub data Outcome { ending: Text, labels: List<Text>, counts: Map<Text, Int>, last_line: Text }
 
 type Stop { why: Text }
 
@@ -33,14 +34,17 @@ fn calculated(left: i128, symbol: Str, right: i128) -> Int {
   Int.of(exact) else fail Stop { why: "stops at a number that doesn't fit in 64 bits" }
 }
 
+fn without_comment(line: Str) -> Str { line.cut('#').0.trim() }
+
 fn position(lines: [Str], label: Str) -> Int {
-  lines.find_where(line => line == "{label}:") else panic("each target is a label")
+  lines.find_where(line => without_comment(line) == "{label}:") else panic("each target is a label")
 }
 
 fn follow(lines: [Str], inputs: Map<Text, Int>, max_blocks: Int, edit outcome: Outcome) -> Text {
   var variables = copy inputs, next = 0
   loop {
-    words = lines[next].words().list()
+    words = without_comment(lines[next]).words().list()
+    outcome.last_line = lines[next]
     next += 1
     match words {
       [target, "=", operand] => variables[target] = value(operand, variables)
@@ -65,8 +69,8 @@ fn follow(lines: [Str], inputs: Map<Text, Int>, max_blocks: Int, edit outcome: O
 }
 
 pub fn run(source: Str, inputs: Map<Text, Int>, max_blocks: Int) -> Outcome {
-  lines = source.lines().map(line => line.cut('#').0.trim()).filter(line => not line.is_empty())
-  var outcome = Outcome { ending: "", labels: [], counts: Map() }
+  lines = source.lines().filter(line => not without_comment(line).is_empty())
+  var outcome = Outcome { ending: "", labels: [], counts: Map(), last_line: "" }
   ending = follow(lines, inputs, max_blocks, edit outcome) catch stop { stop.why }
   Outcome { ..outcome, ending }
 }

@@ -196,3 +196,18 @@ pub fn random_inputs(edit rng: random.Rng) -> Map<Text, Int> {
 
   inputs
 }
+
+// A run on these often has several faults ahead of it.
+pub fn faulty_inputs(edit rng: random.Rng) -> Map<Text, Int> {
+  var inputs = random_inputs(edit rng)
+  for name in ["a", "b", "x", "y", "i"] {
+    match rng.below(4) {
+      0 => _ = inputs.swap_remove(name)
+      1 => inputs[name] = Int.max_value()
+      2 => inputs[name] = 0
+      else => {}
+    }
+  }
+
+  inputs
+}

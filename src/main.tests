@@ -256,6 +256,11 @@ fn count_rows(before: Outcome, after: Outcome) -> List<Text> {
   rows.sorted() + ["total {total} {new_total} {total - new_total}"]
 }
 
+const no_counts = "The run didn't complete, so there are no counts to compare."
+
+const stopped_at_insertion =
+  "The endings differ because the new program stopped at an inserted calculation."
+
 // Runs the command, and then the student's text and the printed program by hand.
 fn check_against_hand(source: Str, inputs: Map<Text, Int>, flags: Str = "") {
   option = inputs.map((name, value) => "{name}={value}").join(",")
@@ -275,8 +280,11 @@ fn check_against_hand(source: Str, inputs: Map<Text, Int>, flags: Str = "") {
   if before.ending.starts_with("returns") {
     expect lines[3] == "evaluations before after saved"
     expect lines[4..lines.size - 1].sorted() + [lines[lines.size - 1]] == count_rows(before, after)
+  } else if after.ending == before.ending {
+    expect lines[3..] == [no_counts]
   } else {
-    expect lines[3..] == ["The run didn't complete, so there are no counts to compare."]
+    expect after.ending.starts_with("stops") and after.last_line.ends_with("# inserted")
+    expect lines[3..] == [no_counts, stopped_at_insertion]
   }
 }
 
@@ -318,6 +326,28 @@ test "so does a run with --reuse-variables" (seed: u64) with scenarios {
       if not inputs.is_empty() {
         check_against_hand(source, inputs, "--reuse-variables {flags}")
       }
+    }
+  })
+}
+
+test "endings only differ at an inserted line, and the report then says so" (seed: u64)
+    with scenarios {
+  with_tool(() => {
+    var rng = random.new(seed)
+    for _ in 0..10 {
+      source = match rng.below(3) {
+        0 => generated.diamond_source(edit rng)
+        1 => generated.crowded_source(edit rng, max_blocks: 7)
+        else => generated.while_source(edit rng, max_statements: 4)
+      }
+
+      flags = ["--assume-loops-end ", "--rotate-loops ", "--reuse-variables "].filter(
+        _ => rng.chance(0.5)
+      )
+      words = source.replace(",", " ").words().list()
+      var inputs = generated.faulty_inputs(edit rng)
+      inputs.retain((name, _) => words.has(name))
+      if not inputs.is_empty() { check_against_hand(source, inputs, flags.join("")) }
     }
   })
 }
