@@ -18,7 +18,8 @@
 5. Every repeat that can safely be removed is removed, and calculations go as late as that allows.
 6. What's printed is true: the tables describe my program (the rotated one, with `--rotate-loops`),
    the new program can be read back in, and the counts come from really running both. The "before"
-   run is what my own text does. No shown run takes an edge that's said to be missed.
+   run is what my own text does. No shown run takes an edge that's said to be missed, and two endings
+   only differ if the new program stopped at an inserted calculation.
 7. Rotating alone changes no run: it does the same assignments in the same order and number of steps,
    and ends the same way.
 8. With `--rotate-loops`, no completed run evaluates any expression more often than without it, and
@@ -44,7 +45,8 @@
   every expression that it doesn't kill, so one can be inserted before it and never be reused.
 - The report mentions `--assume-loops-end` under just those expressions that the option would move.
 - A run that stopped at a fault may stop sooner in the new program, and at another fault. Counts
-  aren't shown for a run that didn't complete.
+  aren't shown for a run that didn't complete. Just when the two endings differ, a line says that the
+  new program stopped at an inserted calculation. The same fault at another place isn't a difference.
 - The new program gets twice `--max-steps`, since a split edge is a step, unless the old one ran out.
 - With no `--run`, up to six completed runs are picked, always the same ones. Each after the first
   takes a new edge or saves work on a new expression. If none is found, the first try is shown.

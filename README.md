@@ -73,6 +73,12 @@ Beyond that, a round's tries share 10,000,000 lines, and five more for each bloc
 So a try that completes within 1,000 blocks and 30,000 lines is never hidden by endless ones, but a
 longer one can be. None of these limits applies to a `--run`.
 
+A run that doesn't complete can end differently in the new program. If `a / b` is inserted ahead of
+`z = k + 1`, it may divide by zero where yours overflowed. With `--assume-loops-end`, it may do so where
+yours ran for ever. Both are allowed, and the report then says:
+
+    The endings differ because the new program stopped at an inserted calculation.
+
 ## Getting a calculation out of a while loop
 
 In examples/while.txt, `a / b` never changes, and still it stays in the loop. The body may never run,

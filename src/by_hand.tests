@@ -2,8 +2,13 @@
 // parser or the machine, and expects a space around each operator.
 
 // `ending` is in the report's words, and `counts` has each expression as it's written.
-// `last_line` is the one that the run ended at, with its comment.
-pub data Outcome { ending: Text, labels: List<Text>, counts: Map<Text, Int>, last_line: Text }
+// Only a line's comment says whether it was inserted.
+pub data Outcome {
+  ending: Text,
+  labels: List<Text>,
+  counts: Map<Text, Int>,
+  ended_at_insertion: Bool,
+}
 
 type Stop { why: Text }
 
@@ -44,7 +49,7 @@ fn follow(lines: [Str], inputs: Map<Text, Int>, max_blocks: Int, edit outcome: O
   var variables = copy inputs, next = 0
   loop {
     words = without_comment(lines[next]).words().list()
-    outcome.last_line = lines[next]
+    outcome.ended_at_insertion = lines[next].ends_with("# inserted")
     next += 1
     match words {
       [target, "=", operand] => variables[target] = value(operand, variables)
@@ -70,7 +75,7 @@ fn follow(lines: [Str], inputs: Map<Text, Int>, max_blocks: Int, edit outcome: O
 
 pub fn run(source: Str, inputs: Map<Text, Int>, max_blocks: Int) -> Outcome {
   lines = source.lines().filter(line => not without_comment(line).is_empty())
-  var outcome = Outcome { ending: "", labels: [], counts: Map(), last_line: "" }
+  var outcome = Outcome { ending: "", labels: [], counts: Map(), ended_at_insertion: false }
   ending = follow(lines, inputs, max_blocks, edit outcome) catch stop { stop.why }
   Outcome { ..outcome, ending }
 }

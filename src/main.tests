@@ -283,7 +283,7 @@ fn check_against_hand(source: Str, inputs: Map<Text, Int>, flags: Str = "") {
   } else if after.ending == before.ending {
     expect lines[3..] == [no_counts]
   } else {
-    expect after.ending.starts_with("stops") and after.last_line.ends_with("# inserted")
+    expect after.ending.starts_with("stops") and after.ended_at_insertion
     expect lines[3..] == [no_counts, stopped_at_insertion]
   }
 }

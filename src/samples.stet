@@ -85,6 +85,15 @@ fn count_table(code: Program, sample: Sample) -> Text {
   unicode.format_table(rows, [:left, :right, :right, :right])
 }
 
+// The new program takes the same path and does the same calculations, but for those that it
+// inserts. It has the steps to reach any fault that the old one did, so nothing else can change the
+// ending.
+fn explain_incomplete(sample: Sample) -> Text {
+  no_counts = "The run didn't complete, so there are no counts to compare.\n"
+  if sample.after.ending == sample.before.ending { return no_counts }
+  "{no_counts}The endings differ because the new program stopped at an inserted calculation.\n"
+}
+
 pub fn render(code: Program, samples: [Sample]) -> Text {
   var text = ""
   for index, sample in samples {
@@ -97,7 +106,7 @@ pub fn render(code: Program, samples: [Sample]) -> Text {
     text.add("after   {describe_ending(sample.after)}\n\n")
     text.add(match sample.before.ending {
       :returned(_) => count_table(code, sample)
-      :stopped(_) => "The run didn't complete, so there are no counts to compare.\n"
+      :stopped(_) => explain_incomplete(sample)
     })
   }
 
