@@ -2,10 +2,7 @@
 
 ## Open questions about the spec
 
-- With `--reuse-variables`, does rule 4 count an inserted line as assigning to an operand? It's taken
-  to. So `x = a + b` isn't inserted between a saved `x * 2` and its reuse, though the results would
-  be right, and `a + b` keeps its temporary.
-- If two expressions could each be kept in `x`, but not both, which gets it? The first to appear does.
+None.
 
 ## Rules that must always hold
 
@@ -14,7 +11,8 @@
 3. A calculation is never placed on a path that didn't already need it, so skipping a loop calculates
    nothing that only its body needs. Going round a loop for ever is a path, but `--assume-loops-end`
    makes an exception of those.
-4. Assigning to an operand always ends the reuse of an earlier value.
+4. Assigning to an operand always ends the reuse of an earlier value. An inserted line counts as
+   assigning, so `x = a + b` is never inserted between a saved `x * 2` and its reuse.
 5. Every repeat that can safely be removed is removed, and calculations go as late as that allows.
 6. What's printed is true: the tables describe my program (the rotated one, with `--rotate-loops`),
    the new program can be read back in, and the counts come from really running both. The "before"
@@ -38,7 +36,8 @@
 - If a jump leads back to the first block, an empty block called `start` is put before it. It's shown
   in a run's path, and takes one of `--max-steps`.
 - The nth expression's temporary is `tn`, and the block that splits an edge is `FROM_to_TO`. A name
-  that's taken gets `_2`, `_3` and so on. A name that's only in blocks that were left out isn't taken.
+  that's taken gets `_2`, `_3` and so on. A name that's only in blocks that were left out isn't taken,
+  except that if such a block was called `start`, the added one is `start_2`.
 - An edge is only split if a calculation goes on it and it leaves a branch.
 - With `--assume-loops-end`, the legend says that endless paths are ignored.
 - That option gives the textbook's answer even where nothing uses it. A loop with no way out needs
@@ -87,5 +86,6 @@
     count, and nor does a reuse of the value itself. Any other line does, whatever it would give.
   - It's inserted where the value that `x` had is still to be read, by my program or by the new one.
   - An earlier expression is kept in `x`, and one is calculated while the other waits to be reused.
+    So of two expressions that want one variable, the first to appear gets it.
 - A saving line is then `x = a + b`, and so is an inserted one. A reuse is `y = x`, even if that's
   `x = x`. Each has its usual comment, and the analysis says `from x`. No temporary is renumbered.

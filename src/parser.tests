@@ -49,6 +49,7 @@ test "blocks that no path reaches are left out" {
 test "a loop back to the first block gets a block before it" {
   expect reprinted("start:\ngoto start") == "start_2:\n  goto start\nstart:\n  goto start\n"
   expect reprinted("a:\ngoto start\nstart:\ngoto a").starts_with("start_2:\n  goto a\n")
+  expect reprinted("a:\ngoto a\nstart:\nreturn") == "start_2:\n  goto a\na:\n  goto a\n"
 }
 
 test mistake_in {
