@@ -160,6 +160,8 @@ These hold for every program and all inputs (src/guarantees.stet). A run *comple
 - A sample's "before" run completes exactly when your own blocks do, with the same results and counts.
   If a `start` block was added, it uses up one of `--max-steps`.
 - No two blocks share a label, in the old program or the new one.
+- The edges that the picked runs are found to miss are just those out of a branch that your program
+  doesn't take on any of their inputs, within `--max-steps`. Their order and printing are only tested.
 
 With `--rotate-loops`:
 
@@ -194,6 +196,8 @@ may stop sooner, or at another fault.
   the old one.
 - Reading your text, what each operator calculates, and the printed runs. A second interpreter runs
   the text and the printed program line by line, and the report has to agree with it.
+- That two endings only differ where the new program stopped at an inserted line. That second
+  interpreter checks it, on inputs with several faults ahead.
 - That a run which stopped at a fault still stops at one, and at the same one after rotating alone.
 - Which loops are rotated, and the copies' names, order and jumps. They're compared with a slow model
   of the definitions in NOTES.md.
@@ -203,7 +207,8 @@ may stop sooner, or at another fault.
   compared with a slow model that follows every path. That includes the rule that an inserted line
   never assigns to an operand of a value that's waiting to be reused.
 - That this option changes no table, no hint and no fault that a run stops at.
-- That the optimizer always gives an answer, the options, the messages and the choice of sample runs.
+- That the optimizer always gives an answer, the options, the messages and the choice of sample runs,
+  including the search's time and the runs' memory.
 
 It's checked at run time that every jump in a program, old or new, leads to a block other than the
 first, and that some path reaches every block of a rotated program. Before a temporary gives way to
@@ -211,9 +216,9 @@ your variable, it's also checked that only copies read it, and only once it has 
 
 The report has a row for each block and expression. 3,000 blocks with 1,000 expressions take a few
 seconds, and print 200 MB. 10,000 small loops over a few expressions take about a second, rotated or
-not, even if each has its own variables. A run's memory doesn't grow with its length, but its time does.
-An endless loop of 200 assignments is reported in about 2 seconds. Half of that goes on the run that's
-shown, which always gets all of `--max-steps`.
+not, even if each has its own variables. A run's memory doesn't grow with its length, but its time
+does. An endless loop of 200 assignments is reported in about 2 seconds. Nearly half of that goes on the
+run that's shown, which gets all of `--max-steps` however long its blocks are.
 
 ## The code
 

@@ -12,6 +12,7 @@ import ./rewriting { inserted, is_inserted, is_known, replaced }
 import ./rivals { Rival }
 import ./rotation { rotate }
 import ./routes { Trail, are_all_reachable }
+import ./sampler
 import ./samples { MaxSteps }
 import ./simulation
 import ./unfolding
@@ -78,6 +79,27 @@ pub proof fn samples_are_true_to_the_source(
 
   if parser.parse(source) returns parsed {
     runs_are_preserved(parsed.program, loops, inputs, max_steps, expression)
+  }
+}
+
+// An edge is found to be missed just if it leaves a branch, and the student's program doesn't take
+// it on the inputs of any run that was picked.
+pub proof fn missed_edges_are_true(
+  code: Program,
+  new_code: Program,
+  max_steps: MaxSteps,
+  from: Int,
+  to: Int,
+) {
+  claim if sampler.pick_samples(code, new_code, max_steps) returns picked
+      and sampler.missed_edges(code, picked) returns missed {
+    missed.has((from, to))
+      == (code.blocks.get(from) is some(block)
+        and block.exit is :branch(_, yes, no)
+        and (to == yes or to == no)
+        and every sample in picked {
+          not meaning.takes_edge(code.blocks, 0, SpecMap.of(sample.inputs), max_steps, from, to)
+        })
   }
 }
 

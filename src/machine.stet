@@ -28,6 +28,21 @@ fn PathSummary.enter(edit self, at: Int, block: Block) {
   @line_count += block.line_count()
 }
 
+// Its edges are just those that the program takes on these inputs.
+pub spec fn PathSummary.has_edges_of(
+  self,
+  code: Program,
+  inputs: Map<Text, Int>,
+  max_steps: Int,
+) -> Bool {
+  every from: Int {
+    every to: Int {
+      @edges.has((from, to))
+        == meaning.takes_edge(code.blocks, 0, SpecMap.of(inputs), max_steps, from, to)
+    }
+  }
+}
+
 pub data Run { ending: Ending, path: PathSummary, evaluations: Map<Expression, Int> }
 
 pub fn Run.count(self, expression: Expression) -> Int { @evaluations.get(expression) else 0 }
@@ -136,6 +151,9 @@ fn walk(
   edit path: PathSummary,
   edit evaluations: Map<Expression, Int>,
 ) -> List<Int> {
+  proved require path.last_block is none and path.edges.is_empty()
+  claim if max_lines is none { path.has_edges_of(code, inputs, max_steps) }
+
   spec expected = meaning.results_from(code.blocks, 0, SpecMap.of(inputs), max_steps)
   claim if succeeds { expected is some(all) and all == result }
   claim if fails and max_lines is none { expected is none }
@@ -156,6 +174,22 @@ fn walk(
           + meaning.count_from(code.blocks, at, SpecMap.of(variables), max_steps - step, counted)
         == ((old evaluations).get(counted) else 0)
           + meaning.count_from(code.blocks, 0, SpecMap.of(inputs), max_steps, counted)
+    }
+
+    invariant every from: Int {
+      every to: Int {
+        meaning.takes_edge(code.blocks, 0, SpecMap.of(inputs), max_steps, from, to)
+          == (path.edges.has((from, to))
+            or (step < max_steps and path.last_block == from and at == to)
+            or meaning.takes_edge(
+              code.blocks,
+              at,
+              SpecMap.of(variables),
+              max_steps - step,
+              from,
+              to,
+            ))
+      }
     }
 
     block = code.blocks[at]
@@ -188,6 +222,8 @@ pub fn run(code: Program, inputs: Map<Text, Int>, max_steps: Int, max_lines: Int
         == meaning.count_from(code.blocks, 0, SpecMap.of(inputs), max_steps, counted)
     }
   }
+
+  claim if max_lines is none { result.path.has_edges_of(code, inputs, max_steps) }
 
   var path = PathSummary {}, evaluations = Map<Expression, Int>()
   results = walk(code, inputs, max_steps, max_lines, edit path, edit evaluations) catch fault {

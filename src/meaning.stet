@@ -84,6 +84,23 @@ pub spec fn steps_from(
   [here] + steps_from(blocks, to, end, steps - 1)
 }
 
+// Whether that run enters block `to` straight after block `from`, whether or not it completes.
+pub spec fn takes_edge(
+  blocks: [Block],
+  at: Int,
+  values: SpecMap<Text, Int>,
+  steps: Int,
+  from: Int,
+  to: Int,
+) -> Bool {
+  decreases steps
+
+  if steps <= 1 or not 0 <= at < blocks.size { return false }
+  end = after_all(blocks[at].assignments, values) else return false
+  next = next_block(blocks[at].exit, end) else return false
+  (at == from and next == to) or takes_edge(blocks, next, end, steps - 1, from, to)
+}
+
 pub spec fn count_in(assignments: [Assignment], expression: Expression) -> Int {
   assignments.count(assignment => assignment.evaluates(expression))
 }

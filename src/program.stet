@@ -100,6 +100,12 @@ pub fn Exit.successors(self) -> List<Int> {
 
 // Returns each edge once, as the positions of the blocks that it leaves and enters.
 pub fn Program.edges(self) -> List<(Int, Int)> {
+  claim every from: Int {
+    every to: Int {
+      result.has((from, to)) == (0 <= from < @blocks.size and @blocks[from].exit.leads_to(to))
+    }
+  }
+
   var edges = List<(Int, Int)>()
   for from, block in @blocks {
     for to in block.exit.successors() { edges.push((from, to)) }

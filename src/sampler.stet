@@ -93,6 +93,10 @@ pub fn pick_samples(
   max_steps: MaxSteps,
   lines: LineLimits = LineLimits {},
 ) -> List<Sample> {
+  claim every sample in result {
+    sample.before.path.has_edges_of(original, sample.inputs, max_steps)
+  }
+
   tries = Tries(original)
   own_lines = original.blocks.sum(block => block.line_count()) + lines.per_try
   var waiting = List.filled_by(tries.values.size, attempt => attempt)
@@ -134,7 +138,7 @@ pub fn pick_samples(
 }
 
 // Returns each edge out of a branch that none of these runs took, in the order that it's written.
-fn missed_edges(code: Program, shown: [Sample]) -> List<(Int, Int)> {
+pub fn missed_edges(code: Program, shown: [Sample]) -> List<(Int, Int)> {
   code.edges().filter(edge => {
     code.blocks[edge.0].exit is :branch(_, _, _)
       and not shown.any(sample => sample.before.path.edges.has(edge))

@@ -36,6 +36,8 @@ pub fn compare(
   inputs: Map<Text, Int>,
   max_steps: MaxSteps,
 ) -> Sample {
+  claim result.before.path.has_edges_of(original, result.inputs, max_steps)
+
   before = machine.run(original, inputs, max_steps)
 
   // A split edge is one more step, which mustn't stop the new program from getting as far.
