@@ -1,6 +1,6 @@
 // Runs a program, and counts the expressions that it evaluates.
 import ./meaning
-import ./program { Assignment, Block, Expression, Operand, Operator, Program }
+import ./program { Assignment, Expression, Operand, Operator, Program }
 
 // Why a run stopped before it returned.
 pub type Fault = no_value(Text) | division_by_zero | overflow | out_of_steps
@@ -10,22 +10,34 @@ pub type Ending = returned(List<Int>) | stopped(Fault)
 // The report shows this many blocks of a path.
 const max_blocks_kept = 12
 
-// What's kept of the blocks that a run entered, by their positions. However long the run is, this
-// only grows with the program. `size`, `line_count` and `edges` are of the whole path.
+// What's kept of the blocks that a run entered, by their positions. It takes the same room however
+// long the run is. `size` and `line_count` are of the whole path.
 pub data PathSummary {
   first_blocks: List<Int> = [],
   last_block: Int? = none,
   size: Int = 0,
   line_count: Int = 0,
-  edges: Set<(Int, Int)> = Set(),
+
+  // Whether the path took each edge, by its `edge_number`.
+  is_taken: List<Bool>,
 }
 
-fn PathSummary.enter(edit self, at: Int, block: Block) {
+// Each block has two numbers for its edges. The second is for a branch's other target.
+fn edge_number(code: Program, from: Int, to: Int) -> Int {
+  2 * from + Int(code.blocks[from].exit is :branch(_, yes, _) and to != yes)
+}
+
+fn PathSummary.enter(edit self, code: Program, at: Int) {
   if @size < max_blocks_kept { @first_blocks.push(at) }
-  if @last_block is some(from) { @edges.add((from, at)) }
+  if @last_block is some(from) { @is_taken[edge_number(code, from, at)] = true }
   @last_block = at
   @size += 1
-  @line_count += block.line_count()
+  @line_count += code.blocks[at].line_count()
+}
+
+// `from` and `to` have to be one of the program's edges.
+pub fn PathSummary.takes(self, code: Program, from: Int, to: Int) -> Bool {
+  @is_taken[edge_number(code, from, to)]
 }
 
 // Its edges are just those that the program takes on these inputs.
@@ -35,10 +47,12 @@ pub spec fn PathSummary.has_edges_of(
   inputs: Map<Text, Int>,
   max_steps: Int,
 ) -> Bool {
-  every from: Int {
+  @is_taken.size == 2 * code.blocks.size and every from, block in code.blocks {
     every to: Int {
-      @edges.has((from, to))
-        == meaning.takes_edge(code.blocks, 0, SpecMap.of(inputs), max_steps, from, to)
+      if block.exit.leads_to(to) {
+        @takes(code, from, to)
+          == meaning.takes_edge(code.blocks, 0, SpecMap.of(inputs), max_steps, from, to)
+      }
     }
   }
 }
@@ -151,7 +165,8 @@ fn walk(
   edit path: PathSummary,
   edit evaluations: Map<Expression, Int>,
 ) -> List<Int> {
-  proved require path.last_block is none and path.edges.is_empty()
+  proved require path.last_block is none and path.is_taken.size == 2 * code.blocks.size
+  proved require not path.is_taken.has(true)
   claim if max_lines is none { path.has_edges_of(code, inputs, max_steps) }
 
   spec expected = meaning.results_from(code.blocks, 0, SpecMap.of(inputs), max_steps)
@@ -176,25 +191,26 @@ fn walk(
           + meaning.count_from(code.blocks, 0, SpecMap.of(inputs), max_steps, counted)
     }
 
-    invariant every from: Int {
+    invariant path.is_taken.size == 2 * code.blocks.size
+    invariant if path.last_block is some(last) {
+      code.blocks.get(last) is some(left) and left.exit.leads_to(at)
+    }
+
+    invariant every from, source in code.blocks {
       every to: Int {
-        meaning.takes_edge(code.blocks, 0, SpecMap.of(inputs), max_steps, from, to)
-          == (path.edges.has((from, to))
-            or (step < max_steps and path.last_block == from and at == to)
-            or meaning.takes_edge(
-              code.blocks,
-              at,
-              SpecMap.of(variables),
-              max_steps - step,
-              from,
-              to,
-            ))
+        is_ahead =
+          meaning.takes_edge(code.blocks, at, SpecMap.of(variables), max_steps - step, from, to)
+        is_next = step < max_steps and path.last_block == from and at == to
+        if source.exit.leads_to(to) {
+          meaning.takes_edge(code.blocks, 0, SpecMap.of(inputs), max_steps, from, to)
+            == (path.takes(code, from, to) or is_next or is_ahead)
+        }
       }
     }
 
     block = code.blocks[at]
     if max_lines is some(most) and path.line_count + block.line_count() > most { break }
-    path.enter(at, block)
+    path.enter(code, at)
     assign_all(block.assignments, edit variables, edit evaluations)
     match block.exit {
       :jump(to) => at = to
@@ -225,7 +241,8 @@ pub fn run(code: Program, inputs: Map<Text, Int>, max_steps: Int, max_lines: Int
 
   claim if max_lines is none { result.path.has_edges_of(code, inputs, max_steps) }
 
-  var path = PathSummary {}, evaluations = Map<Expression, Int>()
+  var path = PathSummary { is_taken: List.filled(2 * code.blocks.size, false) }
+  var evaluations = Map<Expression, Int>()
   results = walk(code, inputs, max_steps, max_lines, edit path, edit evaluations) catch fault {
     return Run { ending: :stopped(fault), path, evaluations }
   }

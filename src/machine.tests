@@ -55,7 +55,8 @@ test "a path's summary agrees with the whole path, as it's followed by hand" (se
     path = run(code, inputs, max_steps).path
     expect path.size == whole.size
     expect path.first_blocks.map(at => code.blocks[at].label) == whole.first_items(12)
-    expect Set.of(path.edges.map(((from, to)) => (code.blocks[from].label, code.blocks[to].label)))
+    taken = code.edges().filter(((from, to)) => path.takes(code, from, to))
+    expect Set.of(taken.map(((from, to)) => (code.blocks[from].label, code.blocks[to].label)))
       == Set.of(List.filled_by(whole.size - 1, at => (whole[at], whole[at + 1])))
   }
 }

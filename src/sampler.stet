@@ -48,12 +48,15 @@ fn pick_value(edit rng: random.Rng, numbers: [Int]) -> Int {
 }
 
 // What the runs that were kept have shown.
-type Coverage { edges: Set<(Int, Int)> = Set(), savings: Set<Expression> = Set() }
+type Coverage { edges: Set<Int> = Set(), savings: Set<Expression> = Set() }
 
 // Returns whether the sample took a new edge, or saved work on a new expression.
 fn Coverage.add(edit self, sample: Sample) -> Bool {
   had = @edges.size + @savings.size
-  @edges.add_all(sample.before.path.edges)
+  for edge, is_taken in sample.before.path.is_taken {
+    if is_taken { @edges.add(edge) }
+  }
+
   for expression, count in sample.before.evaluations {
     if sample.after.count(expression) < count { @savings.add(expression) }
   }
@@ -139,9 +142,9 @@ pub fn pick_samples(
 
 // Returns each edge out of a branch that none of these runs took, in the order that it's written.
 pub fn missed_edges(code: Program, shown: [Sample]) -> List<(Int, Int)> {
-  code.edges().filter(edge => {
-    code.blocks[edge.0].exit is :branch(_, _, _)
-      and not shown.any(sample => sample.before.path.edges.has(edge))
+  code.edges().filter(((from, to)) => {
+    code.blocks[from].exit is :branch(_, _, _)
+      and not shown.any(sample => sample.before.path.takes(code, from, to))
   })
 }
 

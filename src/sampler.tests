@@ -110,7 +110,10 @@ test "each run is a real one of both programs, and shows something new" (seed: u
 
       expect sample.after == machine.run(new_code, sample.inputs, 40)
       had = shown.size
-      for (from, to) in sample.before.path.edges { shown.add("edge {from} {to}") }
+      for (from, to) in code.edges() {
+        if sample.before.path.takes(code, from, to) { shown.add("edge {from} {to}") }
+      }
+
       for at, expression in code.expressions() {
         if sample.after.count(expression) < sample.before.count(expression) {
           shown.add("saves {at}")
@@ -146,8 +149,9 @@ test "allowing more steps never loses a road that was shown" (seed: u64) {
   code = maze(edit rng)
   longer = completed_paths(code, max_steps: if rng.chance(0.5) { 100_000 } else { 2_000_000 })
   for path in completed_paths(code, max_steps: 20) {
-    for edge in path.edges {
-      expect longer.size == 6 or longer.any(other => other.edges.has(edge))
+    for (from, to) in code.edges() {
+      if not path.takes(code, from, to) { continue }
+      expect longer.size == 6 or longer.any(other => other.takes(code, from, to))
     }
   }
 }

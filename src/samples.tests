@@ -61,6 +61,16 @@ test "so does any small program's run, wherever it goes and however it ends" (se
   }
 }
 
+test "so do several runs that go through every block of a larger program" {
+  source = List.filled_by(2000, at => "b{at}:\nif c goto b{at + 1} else b2000\n").join("")
+  code = parser.parse(source + "b2000:\nreturn").program
+  report = tasks.isolated(limits: little_memory, () => {
+    render(code, List.filled_by(10, c => compare(code, code, Map.of_pairs([("c", c + 1)]), 5000)))
+  })
+
+  expect report.count("(2,001 blocks in all)") == 10
+}
+
 test "a split edge doesn't use up the steps" {
   expect rendered(diamond, "a=1 b=2 c=0", max_steps: 2).contains("after   returns 3\n")
 }
