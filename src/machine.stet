@@ -191,7 +191,6 @@ fn walk(
           + meaning.count_from(code.blocks, 0, SpecMap.of(inputs), max_steps, counted)
     }
 
-    invariant path.is_taken.size == 2 * code.blocks.size
     invariant if path.last_block is some(last) {
       code.blocks.get(last) is some(left) and left.exit.leads_to(at)
     }
