@@ -5,13 +5,12 @@ import ./by_hand { Outcome }
 import ./generated
 
 const diamond: [u8] = embed "../examples/diamond.txt"
-const diamond_report: [u8] = embed "../examples/diamond.report.txt"
 const endless: [u8] = embed "../examples/endless.txt"
 const while_loop: [u8] = embed "../examples/while.txt"
-const while_report: [u8] = embed "../examples/while.report.txt"
-const golden = embed "../golden/"
+const inner_spin: [u8] = embed "../golden/inner_spin.txt"
 
-fn with_tool(scene: fn()) {
+// Runs the scene on a machine that has the command, and examples/diamond.txt as `diamond`.
+pub fn with_tool(scene: fn()) {
   scenarios.run(main, autostart: false, () => {
     scenarios.write_file("diamond", diamond)
     scene()
@@ -22,13 +21,6 @@ test "a program is read from a file or from standard input" with scenarios {
   with_tool(() => {
     expect run_command("diamond").stdout.contains("  y = t1 ")
     expect run_command("-", input: diamond) == run_command("diamond")
-  })
-}
-
-test "the whole report, with the runs that the command picks" with scenarios {
-  with_tool(() => {
-    expect run_command("diamond")
-      == CommandResult { exit_code: 0, stdout: diamond_report.utf8_lossy() }
   })
 }
 
@@ -129,76 +121,6 @@ test "giving the picked inputs with --run prints the same, but for what they mis
   })
 }
 
-test "--rotate-loops gets a division out of a while loop, unless it's skipped" with scenarios {
-  with_tool(() => {
-    expect run_command("--rotate-loops -r a=12,b=4,n=100 -r a=12,b=0,n=0 -", input: while_loop)
-      == CommandResult { exit_code: 0, stdout: while_report.utf8_lossy() }
-  })
-}
-
-fn golden_file(name: Str) -> Text {
-  (golden.first_where(file => file.0 == name) else panic("it's in golden/")).1.utf8_lossy()
-}
-
-// golden/ has each program as NAME.txt, and what's printed for it as NAME.out.
-const golden_options: List<(Text, Text)> = [
-  ("held_back", "--run a=12,b=4,n=100"),
-  ("moved_only", "--run a=2,b=3,n=4"),
-  ("two_tests", "--rotate-loops --program-only"),
-  ("nested", "--rotate-loops --program-only"),
-  ("no_test", "--rotate-loops --run a=1,b=2,p=1,q=1,r=1"),
-  ("inner_spin", "--rotate-loops --assume-loops-end --program-only"),
-  (
-    "test_last",
-    "--rotate-loops --max-steps 9 -r a=2,b=3,n=4,p=0 -r a=2,b=3,n=3,p=1 -r a=2,b=3,n=4,p=1",
-  ),
-  ("own_diamond", "--reuse-variables --run a=1,b=2,c=1 --run a=1,b=2,c=0"),
-  ("saved_twice", "--reuse-variables --program-only"),
-  ("two_variables", "--reuse-variables --run a=7,b=3,c=0"),
-  ("self_copy", "--program-only --reuse-variables"),
-  ("own_rotated", "--reuse-variables --rotate-loops --run a=12,b=4,n=6 --run a=12,b=0,n=1"),
-  ("saved_in_copy", "--rotate-loops --reuse-variables --program-only"),
-  ("own_endless", "--reuse-variables --assume-loops-end --program-only"),
-  ("saved_twice_plain", "--program-only"),
-]
-
-test "the whole output, for loops of each shape and for values kept in my variables"
-    with scenarios {
-  (name, options) = each(golden_options)
-  with_tool(() => {
-    expect run_command("{options} -", input: golden_file("{name}.txt"))
-      == CommandResult { exit_code: 0, stdout: golden_file("{name}.out") }
-  })
-}
-
-test "the report ends with the edges that the picked runs miss" with scenarios {
-  (name, options) = each(
-    ("missed_saving", ""),
-    ("missed_return", ""),
-    ("missed_but_given", "--run a=7,b=6,n=6"),
-    ("missed_many", "--rotate-loops"),
-    ("missed_no_inputs", ""),
-    ("missed_after_long_path", "--rotate-loops"),
-  )
-
-  with_tool(() => {
-    expect run_command("{options} -", input: golden_file("{name}.txt"))
-      == CommandResult { exit_code: 0, stdout: golden_file("{name}.out") }
-  })
-}
-
-test "two endings that differ are explained, and two that agree aren't" with scenarios {
-  (name, options) = each(
-    ("other_fault", "-r a=1,b=0,c=0,k=9223372036854775807 -r a=1,b=0,c=0,k=1 -r a=1,c=0"),
-    ("endless_to_fault", "--assume-loops-end -r a=1,b=0,c=0,d=1 -r a=1,b=1,c=0,d=1"),
-  )
-
-  with_tool(() => {
-    expect run_command("{options} -", input: golden_file("{name}.txt"))
-      == CommandResult { exit_code: 0, stdout: golden_file("{name}.out") }
-  })
-}
-
 const hint = "A loop's test holds it back. With --rotate-loops, it's evaluated less often.\n"
 
 test "the hint about rotating comes after the one about endless loops" with scenarios {
@@ -221,7 +143,7 @@ test "it isn't given with the option, even if rotating twice would save more" wi
 }
 
 test "it goes by whether loops are assumed to end" with scenarios {
-  source = golden_file("inner_spin.txt")
+  source = inner_spin
   with_tool(() => {
     expect not run_command("--max-steps 9 -", input: source).stdout.contains(hint)
     expect run_command("--max-steps 9 --assume-loops-end -", input: source).stdout.contains(hint)
