@@ -23,9 +23,22 @@ test "--rotate-loops gets a division out of a while loop, unless it's skipped" w
 
 // golden/NAME.out is what's printed with these options. The program is golden/NAME.txt, unless the
 // case borrows another's.
-data Case { name: Text, options: Text = "", program: Text? = none }
+data Case { name: Text, options: Text = "", program: Text? = none, stderr: Text = "" }
 
 const cases: List<Case> = [
+  // Names that are taken, assignments to operands, arithmetic, and runs near --max-steps.
+  Case { name: "start_left_out", stderr: "once: no path reaches start, so it's left out\n" },
+  Case { name: "names_taken", options: "--program-only" },
+  Case { name: "kills", options: "--run 'a=1 b=2 c=0' --run 'a=1 b=2 c=1'" },
+  Case {
+    name: "division_signs",
+    options: "-r 'a=-7 b=2' -r 'a=7 b=-2' -r 'a=-9223372036854775808 b=-1' -r a=1",
+  },
+  Case {
+    name: "last_step",
+    options: "--max-steps 13 -r 'a=2 b=3 n=10' -r 'a=2 b=3 n=11' -r 'a=2 b=3 n=12'",
+  },
+
   // Loops of each shape.
   Case { name: "held_back", options: "--run a=12,b=4,n=100" },
   Case { name: "moved_only", options: "--run a=2,b=3,n=4" },
@@ -50,6 +63,10 @@ const cases: List<Case> = [
   },
   Case { name: "saved_in_copy", options: "--rotate-loops --reuse-variables --program-only" },
   Case { name: "own_endless", options: "--reuse-variables --assume-loops-end --program-only" },
+  Case {
+    name: "every_option",
+    options: "--assume-loops-end --rotate-loops --reuse-variables --program-only",
+  },
 
   // The report ends with the edges that the picked runs miss.
   Case { name: "missed_saving" },
@@ -75,9 +92,9 @@ fn golden_file(name: Str) -> Text {
 }
 
 test "the command prints just what's in golden/" with scenarios {
-  Case { name, options, program } = each(cases)
+  Case { name, options, program, stderr } = each(cases)
   with_tool(() => {
     expect run_command("{options} -", input: golden_file("{program else name}.txt"))
-      == CommandResult { exit_code: 0, stdout: golden_file("{name}.out") }
+      == CommandResult { exit_code: 0, stdout: golden_file("{name}.out"), stderr }
   })
 }

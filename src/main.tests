@@ -64,6 +64,11 @@ test "a mistake in the program exits with 1, and a missing file with 2" with sce
   with_tool(() => {
     expect run_command("-", input: "a:\ngoto b")
       == CommandResult { exit_code: 1, stderr: "once: line 2: no block is labeled 'b'\n" }
+    expect run_command("-", input: "e:\n  x = a + b + c\n  return x\n") == CommandResult {
+      exit_code: 1,
+      stderr: "once: line 2: an assignment can have only one operator\n",
+    }
+
     expect run_command("-", input: [u8(0xff)])
       == CommandResult { exit_code: 1, stderr: "once: the program isn't UTF-8 text\n" }
     expect run_command("x")
@@ -87,6 +92,16 @@ test "each --run is a sample run, and a bad one exits with 2" with scenarios {
     expect run_command("diamond --run q=1")
       == CommandResult { exit_code: 2, stderr: "once: --run: the program has no variable 'q'\n" }
     expect run_command("diamond --max-steps 0").exit_code == 2
+  })
+}
+
+test "one unknown variable in a --run is enough to refuse it" with scenarios {
+  with_tool(() => {
+    expect run_command("--run 'a=1 zebra=2' -", input: "e:\n  x = a + b\n  return x\n")
+      == CommandResult {
+        exit_code: 2,
+        stderr: "once: --run: the program has no variable 'zebra'\n",
+      }
   })
 }
 

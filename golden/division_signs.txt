@@ -1,0 +1,4 @@
+e:
+  q = a / b
+  r = a % b
+  return q, r
