@@ -1,7 +1,7 @@
 // Merges a temporary into the student's variable that its value is saved to, if neither would
 // overwrite a value that the other still needs. Compilers call this coalescing.
 import ./liveness
-import ./optimizer { Optimized, is_saved }
+import ./optimizer { Optimized }
 import ./placement { Plan }
 import ./program { Assignment, Block, Program }
 import ./renaming
@@ -15,9 +15,9 @@ pub data Pair { temporary: Text, variable: Text }
 fn pair_for(blocks: [Block], temporary: Str) -> Pair? {
   var targets = Set<Text>()
   for block in blocks {
-    for index, assignment in block.assignments {
-      if assignment.target == temporary and is_saved(block.assignments, index) {
-        targets.add(block.assignments[index + 1].target)
+    for assignment in block.assignments {
+      if assignment.purpose is :copy_of_saved and assignment.value.reads(temporary) {
+        targets.add(assignment.target)
       }
     }
   }
@@ -88,15 +88,14 @@ fn Pair.can_merge(self, blocks: [Block]) -> Bool {
   true
 }
 
-// Returns what replaces one of a block's assignments. The copy that follows a save is dropped.
-fn Pair.replacement(self, assignments: [Assignment], index: Int) -> Assignment? {
-  claim result == renaming.replaced(self, assignments, index)
+// Returns none for the copy of a saved value, since the line that saves it now assigns the
+// variable.
+fn Pair.replacement(self, assignment: Assignment) -> Assignment? {
+  claim result == renaming.replaced(self, assignment)
 
-  assignment = assignments[index]
   if assignment.target == @temporary { return Assignment { ..assignment, target: @variable } }
   if not assignment.value.reads(@temporary) { return assignment }
-  follows_save = index > 0 and assignments[index - 1].target == @temporary
-  if follows_save and assignment.target == @variable { return none }
+  if assignment.purpose is :copy_of_saved and assignment.target == @variable { return none }
   Assignment { ..assignment, value: :operand(:variable(@variable)) }
 }
 
@@ -109,8 +108,8 @@ fn Pair.merge_in(self, edit assignments: List<Assignment>) {
   }
 
   var merged = List<Assignment>()
-  for index in 0..assignments.size {
-    if @replacement(assignments, index) is some(assignment) { merged.push(assignment) }
+  for assignment in assignments {
+    if @replacement(assignment) is some(new) { merged.push(new) }
   }
 
   assignments = merged

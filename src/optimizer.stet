@@ -1,7 +1,7 @@
 // Carries out the plans: moves calculations into temporaries, and splits the edges that need it.
 import ./analysis { Loops, first_event, last_event, passes }
 import ./placement { Plan }
-import ./program { Assignment, Block, Exit, Program, are_labels_distinct }
+import ./program { Assignment, Block, Exit, LinePurpose, Program, are_labels_distinct }
 import ./rewriting
 
 // One expression's plan, and the variable that holds its value where the plan needs one.
@@ -35,18 +35,12 @@ fn plan_moves(code: Program, loops: Loops) -> List<Move> {
   moves
 }
 
-pub fn Move.calculation(self) -> Assignment {
-  Assignment { target: @temporary, value: :expression(@plan.expression) }
+pub fn Move.calculation(self, purpose: LinePurpose) -> Assignment {
+  Assignment { target: @temporary, value: :expression(@plan.expression), purpose }
 }
 
-pub fn Move.copy_to(self, target: Str) -> Assignment {
-  Assignment { target, value: :operand(:variable(@temporary)) }
-}
-
-// A saved value is copied to its old target straight away, and an inserted one isn't.
-pub fn is_saved(assignments: [Assignment], index: Int) -> Bool {
-  assignments.get(index + 1) is some(next)
-    and next.value == :operand(:variable(assignments[index].target))
+pub fn Move.copy_to(self, target: Str, purpose: LinePurpose) -> Assignment {
+  Assignment { target, value: :operand(:variable(@temporary)), purpose }
 }
 
 // Whether the value is already known after these first assignments of block `at`.
@@ -68,10 +62,14 @@ fn replacement(moves: [Move], at: Int, assignments: [Assignment], index: Int) ->
   move =
     moves.first_where(each => assignment.evaluates(each.plan.expression)) else return [assignment]
 
-  if move.is_known_after(at, assignments[..index]) { return [move.copy_to(assignment.target)] }
+  if move.is_known_after(at, assignments[..index]) {
+    return [move.copy_to(assignment.target, :reused(Frozen.of(move.plan.expression)))]
+  }
+
   is_worth_saving = not assignment.kills(move.plan.expression)
     and move.is_wanted_before(at, assignments[index + 1..])
-  if is_worth_saving { [move.calculation(), move.copy_to(assignment.target)] } else { [assignment] }
+  if not is_worth_saving { return [assignment] }
+  [move.calculation(:saved), move.copy_to(assignment.target, :copy_of_saved)]
 }
 
 fn rewrite_assignments(moves: [Move], at: Int, assignments: [Assignment]) -> List<Assignment> {
@@ -90,7 +88,7 @@ fn insertions(moves: [Move], from: Int, to: Int) -> List<Assignment> {
 
   var inserted = List<Assignment>()
   for move in moves {
-    if move.plan.inserts(from, to) { inserted.push(move.calculation()) }
+    if move.plan.inserts(from, to) { inserted.push(move.calculation(:inserted)) }
   }
 
   inserted

@@ -3,6 +3,7 @@ import ./generated
 import ./listing
 import ./machine
 import ./parser
+import ./program
 
 // Both the source and the result have "; " between their lines.
 fn optimized(source: Str) -> Text {
@@ -54,7 +55,7 @@ test "the printed program returns the same, and evaluates nothing more often" (
   for _ in 0..5 {
     code = generated.random_program(edit rng, max_blocks: 10)
     new_code = optimize(code, loops).program
-    expect parser.parse(listing.plain(new_code)).program == new_code
+    expect parser.parse(listing.plain(new_code)).program == program.without_purposes(new_code)
     for _ in 0..8 {
       inputs = generated.random_inputs(edit rng)
       before = machine.run(code, inputs, 40)

@@ -17,7 +17,16 @@ pub table Operator | symbol: Str {
 pub type Operand = number(Int) | variable(Text)
 pub data Expression { left: Operand, operator: Operator, right: Operand }
 pub type Value = operand(Operand) | expression(Expression)
-pub data Assignment { target: Text, value: Value }
+
+// Why a line is in a program. The optimizer says so as it makes the line, and no run depends on it.
+pub type LinePurpose =
+  | ordinary
+  | inserted  // It calculates a value on an edge that lacked it.
+  | saved  // It calculates a line's value into a temporary, for reuse.
+  | copy_of_saved  // It follows that line, and gives the value to the line's own target.
+  | reused(Frozen<Expression>)  // It copies a known value. The pointer keeps every line small.
+
+pub data Assignment { target: Text, value: Value, purpose: LinePurpose = :ordinary }
 
 // How a block ends. A jump holds its target's position in the program, and a branch takes its first
 // target unless the condition is 0.

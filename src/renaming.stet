@@ -45,15 +45,13 @@ pub spec fn is_safe(pair: Pair, blocks: [Block]) -> Bool {
   }
 }
 
-pub spec fn replaced(pair: Pair, assignments: [Assignment], index: Int) -> Assignment? {
-  assignment = try assignments.get(index)
+pub spec fn replaced(pair: Pair, assignment: Assignment) -> Assignment? {
   if assignment.target == pair.temporary {
     return Assignment { ..assignment, target: pair.variable }
   }
 
   if not assignment.value.reads(pair.temporary) { return assignment }
-  follows_save = index > 0 and assignments[index - 1].target == pair.temporary
-  if follows_save and assignment.target == pair.variable { return none }
+  if assignment.purpose is :copy_of_saved and assignment.target == pair.variable { return none }
   Assignment { ..assignment, value: :operand(:variable(pair.variable)) }
 }
 
@@ -63,7 +61,8 @@ pub spec fn renamed(pair: Pair, assignments: [Assignment], count: Int) -> [Assig
 
   if count <= 0 { return [] }
   earlier = renamed(pair, assignments, count - 1)
-  if replaced(pair, assignments, count - 1) is some(last) { earlier + [last] } else { earlier }
+  last = assignments.get(count - 1) else return earlier
+  if replaced(pair, last) is some(new) { earlier + [new] } else { earlier }
 }
 
 pub spec fn is_renamed(pair: Pair, blocks: [Block], new_blocks: [Block]) -> Bool {
@@ -108,13 +107,15 @@ pub proof fn unmentioned_is_unchanged(pair: Pair, assignments: [Assignment], cou
   if count > 0 { unmentioned_is_unchanged(pair, assignments, count - 1) }
 }
 
+// A live temporary has a value, so dropping a copy of it can't hide a fault.
 spec fn in_step(
   pair: Pair,
   live: Live,
   values: SpecMap<Text, Int>,
   new_values: SpecMap<Text, Int>,
 ) -> Bool {
-  (not live.temporary or new_values.get(pair.variable) == values.get(pair.temporary))
+  (not live.temporary or values.get(pair.temporary) is not none)
+    and (not live.temporary or new_values.get(pair.variable) == values.get(pair.temporary))
     and (not live.variable or new_values.get(pair.variable) == values.get(pair.variable))
     and every name: Text {
       name == pair.temporary or name == pair.variable or new_values.get(name) == values.get(name)
@@ -134,9 +135,8 @@ proof fn assignment_keeps_step(
   require 0 <= index < assignments.size, pair.is_only_copied_in(block)
   require not clashes_at(pair, assignments, index, at_end)
   require in_step(pair, live_before(pair, assignments[index..], at_end), values, new_values)
-  require index == 0 or values.get(assignments[index - 1].target) is not none
 
-  spec new_next = if replaced(pair, assignments, index) is some(new) {
+  spec new_next = if replaced(pair, assignments[index]) is some(new) {
     after_one(new, new_values)
   } else {
     new_values
@@ -168,7 +168,6 @@ proof fn block_keeps_step(
   claim if after_all(assignments[..count], values) is some(end) {
     after_all(renamed(pair, assignments, count), new_values) is some(new_end)
       and in_step(pair, live_before(pair, assignments[count..], at_end), end, new_end)
-      and (count == 0 or end.get(assignments[count - 1].target) is not none)
   } else {
     after_all(renamed(pair, assignments, count), new_values) is none
   }

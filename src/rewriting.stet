@@ -54,12 +54,15 @@ pub spec fn replaced(
   found =
     moves.find_where(each => assignment.evaluates(each.plan.expression)) else return [assignment]
   move = moves[found]
-  if is_known(move, at, assignments[..index]) { return [move.copy_to(assignment.target)] }
+  if is_known(move, at, assignments[..index]) {
+    return [move.copy_to(assignment.target, :reused(Frozen.of(move.plan.expression)))]
+  }
+
   if assignment.kills(move.plan.expression) or not is_wanted(move, at, assignments[index + 1..]) {
     return [assignment]
   }
 
-  [move.calculation(), move.copy_to(assignment.target)]
+  [move.calculation(:saved), move.copy_to(assignment.target, :copy_of_saved)]
 }
 
 // What the first `count` of block `at`'s assignments become.
@@ -78,7 +81,7 @@ pub spec fn rewritten(
 pub spec fn inserted(moves: [Move], from: Int, to: Int) -> [Assignment] {
   last = moves.last() else return []
   earlier = inserted(moves[..moves.size - 1], from, to)
-  if is_inserted(last, from, to) { earlier + [last.calculation()] } else { earlier }
+  if is_inserted(last, from, to) { earlier + [last.calculation(:inserted)] } else { earlier }
 }
 
 // Going to `new_to` runs `on_edge`, and then arrives at `to`. The blocks that split edges are

@@ -100,12 +100,12 @@ proof fn assignment_keeps_step(
   runs_one(assignment, new_values)
   if moves.find_where(each => assignment.evaluates(each.plan.expression)) is some(found) {
     move = moves[found]
-    runs_one(move.copy_to(assignment.target), new_values)
-    runs_one(move.calculation(), new_values)
-    runs_in_turn([move.calculation()], [move.copy_to(assignment.target)], new_values)
-    if after_one(move.calculation(), new_values) is some(saved) {
-      runs_one(move.copy_to(assignment.target), saved)
-    }
+    saving = move.calculation(:saved)
+    copying = move.copy_to(assignment.target, :copy_of_saved)
+    runs_one(move.copy_to(assignment.target, :reused(Frozen.of(move.plan.expression))), new_values)
+    runs_one(saving, new_values)
+    runs_in_turn([saving], [copying], new_values)
+    if after_one(saving, new_values) is some(saved) { runs_one(copying, saved) }
   }
 }
 

@@ -4,7 +4,7 @@ import ./analysis { Loops }
 import ./listing
 import ./optimizer { Optimized }
 import ./placement { Plan }
-import ./program { Expression, Program }
+import ./program { Block, Expression, Program }
 
 const legend = """
   In a block (. means no; "in" is the block's start, and "out" is its end):
@@ -87,25 +87,14 @@ fn partial_redundancies(code: Program, plan: Plan) -> Text {
   text
 }
 
-// Whether the block evaluates the expression twice, with no kill between.
-fn repeats_within(code: Program, plan: Plan, at: Int) -> Bool {
-  var is_known = false
-  for assignment in code.blocks[at].assignments {
-    if assignment.evaluates(plan.expression) {
-      if is_known { return true }
-      is_known = true
-    }
-
-    if assignment.kills(plan.expression) { is_known = false }
-  }
-
-  false
+fn reuses(new_block: Block, expression: Expression) -> Bool {
+  new_block.assignments.any(each => each.purpose is :reused(was) and was.value == expression)
 }
 
-fn decision(code: Program, plan: Plan, holder: Str) -> Text {
+fn decision(code: Program, new_code: Program, plan: Plan, holder: Str) -> Text {
   var reusers = List<Int>()
   for at in 0..code.blocks.size {
-    if plan.reuses(at) or repeats_within(code, plan, at) { reusers.push(at) }
+    if reuses(new_code.blocks[at], plan.expression) { reusers.push(at) }
   }
 
   edges = code.edges().filter(((from, to)) => plan.inserts(from, to))
@@ -157,7 +146,8 @@ pub fn render(
     text.add(block_table(code, move.plan) + "\n")
     text.add(edge_table(code, move.plan))
     text.add(partial_redundancies(code, move.plan))
-    text.add(decision(code, move.plan, variables.get(move.temporary) else move.temporary))
+    holder = variables.get(move.temporary) else move.temporary
+    text.add(decision(code, optimized.program, move.plan, holder))
     if loops is :may_not_end { text.add(hint_about_loops(code, move.plan)) }
     if held_back.has(move.plan.expression) { text.add(hint_about_rotating) }
   }

@@ -1,0 +1,9 @@
+// Only comments say what a line is for, so this is what a printed program should read back as.
+pub fn without_purposes(code: Program) -> Program {
+  Program {
+    blocks: code.blocks.map(block => Block {
+      ..block,
+      assignments: block.assignments.map(each => Assignment { ..each, purpose: :ordinary }),
+    }),
+  }
+}
