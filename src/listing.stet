@@ -1,7 +1,7 @@
 // Writes a program in the form that the parser reads.
-import ./merging { Merged }
-import ./optimizer { Optimized }
-import ./program { Assignment, Block, Exit, Expression, LinePurpose, Operand, Program }
+import ./program {
+  Assignment, Block, BlockPurpose, Exit, Expression, LinePurpose, Operand, Program,
+}
 
 fn operand(written: Operand) -> Text {
   match written {
@@ -31,8 +31,7 @@ fn exit(code: Program, written: Exit) -> Text {
   }
 }
 
-// Says what the optimizer did to make an assignment, if that needs saying.
-fn remark(purpose: LinePurpose) -> Text? {
+fn line_comment(purpose: LinePurpose) -> Text? {
   match purpose {
     :ordinary | :copy_of_saved => none
     :inserted => "inserted"
@@ -41,50 +40,36 @@ fn remark(purpose: LinePurpose) -> Text? {
   }
 }
 
+fn label_comment(purpose: BlockPurpose) -> Text? {
+  match purpose {
+    :ordinary => none
+    :splits_edge => "splits an edge"
+    :repeats(label) => "repeats {label}"
+  }
+}
+
 fn line(text: Str, comment: Text?) -> Text {
   if comment is some(words) { "{text.pad_end(24)}  # {words}\n" } else { "{text}\n" }
 }
 
-fn body(code: Program, block: Block, has_comments: Bool) -> Text {
-  var text = ""
+fn annotated_block(code: Program, block: Block) -> Text {
+  var text = line("{block.label}:", label_comment(block.purpose))
   for each in block.assignments {
-    text.add(line("  {assignment(each)}", if has_comments { remark(each.purpose) } else { none }))
+    text.add(line("  {assignment(each)}", line_comment(each.purpose)))
   }
 
   text + "  {exit(code, block.exit)}\n"
 }
 
-fn heading(block: Block, repeated: Text?) -> Text {
-  line("{block.label}:", repeated.map(label => "repeats {label}"))
-}
-
-// `repeats` has the label that a block repeats, by the position of each that's a copy.
-pub fn plain(code: Program, repeats: Map<Int, Text> = Map()) -> Text {
+// Adds a comment to each change, and puts a block that splits an edge just after its branch.
+pub fn annotated(code: Program) -> Text {
   var text = ""
-  for at, block in code.blocks {
-    text.add(heading(block, repeats.get(at)))
-    text.add(body(code, block, has_comments: false))
-  }
-
-  text
-}
-
-// Adds a comment to each change, and puts a block that splits an edge just after its branch. If
-// there's a `merged`, its lines are printed in place of the optimizer's.
-pub fn annotated(
-  original: Program,
-  optimized: Optimized,
-  repeats: Map<Int, Text> = Map(),
-  merged: Merged? = none,
-) -> Text {
-  code = merged?.program else optimized.program
-  var text = ""
-  for at, block in code.blocks[..original.blocks.size] {
-    text.add(heading(block, repeats.get(at)) + body(code, block, has_comments: true))
+  for block in code.blocks {
+    if block.purpose is :splits_edge { continue }
+    text.add(annotated_block(code, block))
     for to in block.exit.successors() {
-      if to < original.blocks.size { continue }
-      text.add(line("{code.blocks[to].label}:", "splits an edge"))
-      text.add(body(code, code.blocks[to], has_comments: true))
+      next = code.blocks[to]
+      if next.purpose is :splits_edge { text.add(annotated_block(code, next)) }
     }
   }
 

@@ -2,12 +2,17 @@ import random
 import ./analysis { Loops }
 import ./generated
 import ./machine
+import ./optimizer
 import ./parser
+import ./program
+
+// Has no comments, and every block in its own position.
+pub fn plain(code: Program) -> Text { annotated(program.without_purposes(code)) }
 
 test "each change has a comment, and a split edge follows its branch" {
   source = "e:\nif c goto l else j\nl:\nx = a + b\nz = a + b\ngoto j\nj:\ny = a + b\nreturn y"
   code = parser.parse(source).program
-  expect annotated(code, optimizer.optimize(code, :may_not_end)) == """
+  expect annotated(optimizer.optimize(code, :may_not_end).program) == """
     e:
       if c goto l else e_to_j
     e_to_j:                   # splits an edge
@@ -29,7 +34,7 @@ test "the annotated program reads back, and runs as the new one does" (seed: u64
   var rng = random.new(seed)
   code = generated.random_program(edit rng, max_blocks: 10)
   optimized = optimizer.optimize(code, loops)
-  read_back = parser.parse(annotated(code, optimized)).program
+  read_back = parser.parse(annotated(optimized.program)).program
   expect read_back.blocks.size == optimized.program.blocks.size
   for _ in 0..5 {
     inputs = generated.random_inputs(edit rng)
@@ -74,14 +79,14 @@ fn undone(annotated_text: Str) -> Text {
 
 test "taking back what the comments describe gives the old program" (seed: u64, loops: Loops) {
   for code in generated.programs(seed, count: 5, max_blocks: 9) {
-    expect undone(annotated(code, optimizer.optimize(code, loops))) == plain(code)
+    expect undone(annotated(optimizer.optimize(code, loops).program)) == plain(code)
   }
 }
 
 test "each temporary's comments name its own expression" {
   source = "e:\na = 1\ngoto l\nl:\nx = a + b\ny = a * b\nif c goto l else z\nz:\nreturn"
   code = parser.parse(source).program
-  expect annotated(code, optimizer.optimize(code, :may_not_end)).starts_with("""
+  expect annotated(optimizer.optimize(code, :may_not_end).program).starts_with("""
     e:
       a = 1
       t1 = a + b              # inserted

@@ -28,12 +28,12 @@ data Options {
 
 Options is cli.Cli { file as "FILE", runs as "-r --run INPUTS" }
 
-fn rotated_section(rotated: Program, repeats: Map<Int, Text>) -> Text {
-  if repeats.is_empty() {
+fn rotated_section(rotated: Program) -> Text {
+  if not rotated.blocks.any(block => block.purpose is :repeats(_)) {
     return "ROTATED PROGRAM\n\nNo loop has a test to rotate.\n\n"
   }
 
-  "ROTATED PROGRAM\n\n{listing.plain(rotated, repeats)}\n"
+  "ROTATED PROGRAM\n\n{listing.annotated(rotated)}\n"
 }
 
 fn report(parsed: Tidied, options: Options) -> Text {
@@ -42,13 +42,12 @@ fn report(parsed: Tidied, options: Options) -> Text {
   loops: Loops = if options.assume_loops_end { :always_end } else { :may_not_end }
   rotated = if options.rotate_loops { rotation.rotate(code) } else { none }
   analyzed = rotated?.program else code
-  repeats = rotated?.repeated_labels(code) else Map()
   optimized = optimizer.optimize(analyzed, loops)
   merged = if options.reuse_variables { merging.merge(analyzed, optimized) } else { none }
-  new_program = listing.annotated(analyzed, optimized, repeats, merged)
+  new_code = merged?.program else optimized.program
+  new_program = listing.annotated(new_code)
   if options.program_only { return new_program }
 
-  new_code = merged?.program else optimized.program
   runs = if given_inputs.is_empty() {
     sampler.pick_samples(code, new_code, options.max_steps)
   } else {
@@ -56,7 +55,7 @@ fn report(parsed: Tidied, options: Options) -> Text {
   }
 
   missed = if given_inputs.is_empty() { sampler.describe_missed(code, runs) } else { "" }
-  opening = if options.rotate_loops { rotated_section(analyzed, repeats) } else { "" }
+  opening = if options.rotate_loops { rotated_section(analyzed) } else { "" }
   held_back: Set<Expression> = if options.rotate_loops {
     Set()
   } else {

@@ -125,7 +125,7 @@ fn Splits.route(edit self, code: Program, moves: [Move], from: Int, to: Int) -> 
   if assignments.is_empty() { return to }
   label = program.unused_name("{code.blocks[from].label}_to_{code.blocks[to].label}", @labels)
   @labels.add(label)
-  @blocks.push(Block { label, assignments, exit: :jump(to) })
+  @blocks.push(Block { label, assignments, exit: :jump(to), purpose: :splits_edge })
   code.blocks.size + @blocks.size - 1
 }
 
@@ -151,7 +151,7 @@ fn rewrite_block(code: Program, moves: [Move], at: Int, edit splits: Splits) -> 
     :finish(results) => :finish(results)
   }
 
-  Block { label: block.label, assignments, exit }
+  Block { label: block.label, assignments, exit, purpose: block.purpose }
 }
 
 fn rewrite(code: Program, moves: [Move]) -> Program {

@@ -113,10 +113,10 @@ test "a variable is used just where the notes say, with the same comments" (
   for code in programs(seed) {
     optimized = optimizer.optimize(code, loops)
     merged = merging.merge(code, optimized)
-    usual = lines_of(listing.annotated(code, optimized))
+    usual = lines_of(listing.annotated(optimized.program))
     variables = chosen(usual, optimized.moves.map(move => move.temporary))
     expect merged.variables == variables
-    expect lines_of(listing.annotated(code, optimized, merged: merged)) == renamed(usual, variables)
+    expect lines_of(listing.annotated(merged.program)) == renamed(usual, variables)
   }
 }
 
@@ -129,12 +129,12 @@ test "the printed program reads back, and ends as it does without the option, ev
     optimized = optimizer.optimize(code, loops)
     merged = merging.merge(code, optimized)
     if merged.variables.is_empty() { continue }
-    printed = listing.annotated(code, optimized, merged: merged)
+    printed = listing.annotated(merged.program)
     expect parser.parse(printed).unreachable.is_empty()
     for _ in 0..4 {
       inputs = generated.random_inputs(edit rng)
       expect by_hand.run(printed, inputs, 30)
-        == by_hand.run(listing.annotated(code, optimized), inputs, 30)
+        == by_hand.run(listing.annotated(optimized.program), inputs, 30)
     }
   }
 }

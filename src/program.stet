@@ -32,7 +32,16 @@ pub data Assignment { target: Text, value: Value, purpose: LinePurpose = :ordina
 // target unless the condition is 0.
 pub type Exit = jump(Int) | branch(Operand, Int, Int) | finish(List<Operand>)
 
-pub data Block { label: Text, assignments: List<Assignment>, exit: Exit }
+// Why a block is in a program. A copy that rotating made has the label of the block that it
+// repeats.
+pub type BlockPurpose = ordinary | splits_edge | repeats(Text)
+
+pub data Block {
+  label: Text,
+  assignments: List<Assignment>,
+  exit: Exit,
+  purpose: BlockPurpose = :ordinary,
+}
 
 // Counts its assignments and its ending.
 pub fn Block.line_count(self) -> Int { @assignments.size + 1 }

@@ -12,16 +12,6 @@ pub data Origin { at: Int, is_copy: Bool }
 // `origins` has an item for each block of the rotated program.
 pub data Rotated { program: Program, origins: List<Origin> }
 
-// Returns the label that each copy repeats, by the copy's position.
-pub fn Rotated.repeated_labels(self, code: Program) -> Map<Int, Text> {
-  var labels = Map<Int, Text>()
-  for at, origin in @origins {
-    if origin.is_copy { labels[at] = code.blocks[origin.at].label }
-  }
-
-  labels
-}
-
 // Returns the rotated program's blocks, in the order that they're listed.
 fn layout(block_count: Int, loops: [Loop]) -> List<Origin> {
   claim if block_count > 0 { result.size > 0 and result[0].at == 0 }
@@ -127,7 +117,12 @@ pub fn rotate(code: Program) -> Rotated {
 
   blocks = List.filled_by(origins.size, at => {
     block = code.blocks[origins[at].at]
-    Block { ..block, label: labels[at], exit: wiring.exit(origins[at], block.exit) }
+    Block {
+      label: labels[at],
+      assignments: block.assignments,
+      exit: wiring.exit(origins[at], block.exit),
+      purpose: if origins[at].is_copy { :repeats(block.label) } else { :ordinary },
+    }
   })
 
   // A block that no path reached would hide what's available from the analysis.

@@ -6,6 +6,7 @@ import ./listing
 import ./machine
 import ./parser
 import ./paths { targets }
+import ./program
 
 // Both the source and the result have "; " between their lines.
 fn rotated(source: Str) -> Text {
@@ -45,7 +46,7 @@ test "the copies, their order and their jumps are those of the definitions" (see
     })
 
     expect rows == by_the_book.rotated(code)
-    expect parser.parse(listing.plain(new_code)).program == new_code
+    expect parser.parse(listing.plain(new_code)).program == program.without_purposes(new_code)
   }
 }
 
