@@ -216,7 +216,7 @@ fn printed_lines(report: Str) -> List<Text> {
 test "the tables and their sentences say what the legend promises" (seed: u64, loops: Loops) {
   for code in generated.programs(seed, count: 5, max_blocks: 7) {
     optimized = optimizer.optimize(code, loops)
-    report = tables.render(code, optimized, loops)
+    report = tables.render(code, optimized, loops, held_back: Set())
 
     // A reader has only the report to say which paths count.
     told: Loops = if report.contains("Loops are assumed to end") {

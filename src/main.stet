@@ -2,17 +2,10 @@
 import cli
 import io
 import system
-import ./analysis { Loops }
-import ./listing
-import ./merging
-import ./optimizer
 import ./parser
-import ./program { Expression, Program }
-import ./rotation
-import ./sampler
+import ./report
 import ./samples { MaxSteps }
-import ./savings
-import ./tables
+import ./stages { Choices }
 import ./tidying { Tidied }
 
 // Removes repeated calculations from a program by lazy code motion, and shows how.
@@ -28,44 +21,20 @@ data Options {
 
 Options is cli.Cli { file as "FILE", runs as "-r --run INPUTS" }
 
-fn rotated_section(rotated: Program) -> Text {
-  if not rotated.blocks.any(block => block.purpose is :repeats(_)) {
-    return "ROTATED PROGRAM\n\nNo loop has a test to rotate.\n\n"
+fn Options.choices(self) -> Choices {
+  Choices {
+    loops: if @assume_loops_end { :always_end } else { :may_not_end },
+    rotate_loops: @rotate_loops,
+    reuse_variables: @reuse_variables,
   }
-
-  "ROTATED PROGRAM\n\n{listing.annotated(rotated)}\n"
 }
 
-fn report(parsed: Tidied, options: Options) -> Text {
-  code = parsed.program
+// Fails if a --run is bad, even if no run is to be shown.
+fn output_for(parsed: Tidied, options: Options) -> Text {
   given_inputs = options.runs.map(run => samples.parse_inputs(run, parsed.variables))
-  loops: Loops = if options.assume_loops_end { :always_end } else { :may_not_end }
-  rotated = if options.rotate_loops { rotation.rotate(code) } else { none }
-  analyzed = rotated?.program else code
-  optimized = optimizer.optimize(analyzed, loops)
-  merged = if options.reuse_variables { merging.merge(analyzed, optimized) } else { none }
-  new_code = merged?.program else optimized.program
-  new_program = listing.annotated(new_code)
-  if options.program_only { return new_program }
-
-  runs = if given_inputs.is_empty() {
-    sampler.pick_samples(code, new_code, options.max_steps)
-  } else {
-    given_inputs.map(inputs => samples.compare(code, new_code, inputs, options.max_steps))
-  }
-
-  missed = if given_inputs.is_empty() { sampler.describe_missed(code, runs) } else { "" }
-  opening = if options.rotate_loops { rotated_section(analyzed) } else { "" }
-  held_back: Set<Expression> = if options.rotate_loops {
-    Set()
-  } else {
-    savings.from_rotating(code, optimized, loops)
-  }
-
-  variables = merged?.variables else Map()
-  "{opening}ANALYSIS\n\n{tables.render(analyzed, optimized, loops, held_back, variables)}"
-    + "\nNEW PROGRAM\n\n{new_program}"
-    + "\nSAMPLE RUNS\n{samples.render(code, runs)}{missed}"
+  transformed = stages.transform(parsed.program, options.choices())
+  if options.program_only { return report.new_listing(transformed) }
+  report.whole(transformed, given_inputs, options.max_steps)
 }
 
 // Prints the message on standard error, with any control characters escaped, and returns the code.
@@ -86,7 +55,7 @@ fn main() -> u8 {
 
   for label in parsed.unreachable { Log.line("once: no path reaches {label}, so it's left out") }
 
-  output = report(parsed, options) catch bad { return report_error(2, "--run: {bad.message}") }
+  output = output_for(parsed, options) catch bad { return report_error(2, "--run: {bad.message}") }
 
   io.with_stdout(add => add(output)) catch e {
     return report_error(3, "the output is incomplete: {e.text()}")

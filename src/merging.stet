@@ -6,9 +6,6 @@ import ./placement { Plan }
 import ./program { Assignment, Block, Program }
 import ./renaming
 
-// `variables` has the student's variable that took a temporary's place, by that temporary.
-pub data Merged { program: Program, variables: Map<Text, Text> }
-
 pub data Pair { temporary: Text, variable: Text }
 
 // Returns none if no line saves the value, or if two save it to different variables.
@@ -123,13 +120,15 @@ fn Pair.merge_all(self, edit blocks: List<Block>) {
 
 // `code` is the program that was optimized. Each temporary is tried in the program that the earlier
 // ones have left, so two that are saved to one variable share it only if they don't overlap.
-pub fn merge(code: Program, optimized: Optimized) -> Merged {
-  claim renaming.have_same_shape(optimized.program.blocks, result.program.blocks)
-  claim renaming.have_same_runs(optimized.program.blocks, result.program.blocks)
+pub fn merge(code: Program, take optimized: Optimized) -> Optimized {
+  spec unmerged = (old optimized).program.blocks
+  claim renaming.have_same_shape(unmerged, result.program.blocks)
+  claim renaming.have_same_runs(unmerged, result.program.blocks)
 
-  var blocks = copy optimized.program.blocks, variables = Map<Text, Text>()
-  for move in optimized.moves {
-    invariant renaming.have_same_runs(optimized.program.blocks, blocks)
+  Optimized { program: new_code, moves, .. } = take optimized
+  var blocks = take new_code.blocks, variables = Map<Text, Text>()
+  for move in moves {
+    invariant renaming.have_same_runs(unmerged, blocks)
 
     pair = pair_for(blocks, move.temporary) else continue
     if is_inserted_while_live(code, move.plan, pair.variable) or not pair.can_merge(blocks) {
@@ -142,5 +141,5 @@ pub fn merge(code: Program, optimized: Optimized) -> Merged {
     variables[pair.temporary] = pair.variable
   }
 
-  Merged { program: Program { blocks }, variables }
+  Optimized { program: Program { blocks }, moves, variables }
 }

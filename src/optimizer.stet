@@ -8,7 +8,14 @@ import ./rewriting
 pub data Move { plan: Plan, temporary: Text }
 
 // The original blocks keep their positions, and the blocks that split edges come after them.
-pub data Optimized { program: Program, moves: List<Move> }
+// `variables` has the student's variable that took a temporary's place, by that temporary. Only
+// merging adds to it.
+pub data Optimized { program: Program, moves: List<Move>, variables: Map<Text, Text> = Map() }
+
+// Returns the variable that the new program keeps this move's value in.
+pub fn Optimized.holder(self, move: Move) -> Text {
+  @variables.get(move.temporary) else move.temporary
+}
 
 fn plan_moves(code: Program, loops: Loops) -> List<Move> {
   claim rewriting.are_sound(code, result)

@@ -126,14 +126,13 @@ fn hint_about_loops(code: Program, plan: Plan) -> Text {
 const hint_about_rotating =
   "A loop's test holds it back. With --rotate-loops, it's evaluated less often.\n"
 
-// `held_back` has the expressions that adding --rotate-loops would save an evaluation of, and
-// `variables` has the student's variable that took a temporary's place, by that temporary.
+// `code` is the program that was optimized, and `held_back` has the expressions that adding
+// --rotate-loops would save an evaluation of.
 pub fn render(
   code: Program,
   optimized: Optimized,
   loops: Loops,
-  held_back: Set<Expression> = Set(),
-  variables: Map<Text, Text> = Map(),
+  held_back: Set<Expression>,
 ) -> Text {
   if optimized.moves.is_empty() { return "The program has no expressions.\n" }
   var text: Text = legend
@@ -146,8 +145,7 @@ pub fn render(
     text.add(block_table(code, move.plan) + "\n")
     text.add(edge_table(code, move.plan))
     text.add(partial_redundancies(code, move.plan))
-    holder = variables.get(move.temporary) else move.temporary
-    text.add(decision(code, optimized.program, move.plan, holder))
+    text.add(decision(code, optimized.program, move.plan, optimized.holder(move)))
     if loops is :may_not_end { text.add(hint_about_loops(code, move.plan)) }
     if held_back.has(move.plan.expression) { text.add(hint_about_rotating) }
   }

@@ -8,7 +8,7 @@ const endless: [u8] = embed "../examples/endless.txt"
 
 fn rendered(source: [u8], loops: Loops = :may_not_end) -> Text {
   code = parser.parse(source.utf8_lossy()).program
-  render(code, optimizer.optimize(code, loops), loops)
+  render(code, optimizer.optimize(code, loops), loops, held_back: Set())
 }
 
 test "an expression has its tables, and what they lead to" {
@@ -89,7 +89,7 @@ test "the legend says so if endless paths are left out of what's needed" {
 
 // Returns what's printed about each expression, below its heading.
 fn sections(code: Program, loops: Loops) -> List<Text> {
-  text = render(code, optimizer.optimize(code, loops), loops)
+  text = render(code, optimizer.optimize(code, loops), loops, held_back: Set())
   text.split_text("\n--- ")[1..].map(section => "{section}")
 }
 
