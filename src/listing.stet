@@ -1,4 +1,4 @@
-// Writes a program in the form that the parser reads.
+// Writes a program in the form that the parser reads, and names its parts for the report.
 import ./program {
   Assignment, Block, BlockPurpose, Exit, Expression, LinePurpose, Operand, Program,
 }
@@ -12,6 +12,10 @@ fn operand(written: Operand) -> Text {
 
 pub fn expression(written: Expression) -> Text {
   "{operand(written.left)} {written.operator.symbol} {operand(written.right)}"
+}
+
+pub fn edge(code: Program, from: Int, to: Int) -> Text {
+  "{code.blocks[from].label} -> {code.blocks[to].label}"
 }
 
 fn assignment(written: Assignment) -> Text {

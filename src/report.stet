@@ -2,7 +2,7 @@
 import ./listing
 import ./program { Program }
 import ./sampler
-import ./samples { MaxSteps }
+import ./samples { MaxSteps, Sample }
 import ./savings
 import ./stages { Stages }
 import ./tables
@@ -25,12 +25,26 @@ fn analysis_sections(stages: Stages) -> Text {
   }
 }
 
+const max_edges_listed = 5
+
+// Returns what ends the report after the runs that were picked. That's nothing if they miss no
+// edge, or if the program has no inputs to vary.
+fn describe_missed(code: Program, picked: [Sample]) -> Text {
+  missed = sampler.missed_edges(code, picked)
+  if missed.is_empty() or picked.all(sample => sample.inputs.is_empty()) { return "" }
+
+  listed = missed.first_items(max_edges_listed).map(((from, to)) => listing.edge(code, from, to))
+  rest_count = missed.size - listed.size
+  rest = if rest_count > 0 { " and {rest_count.with_commas()} more" } else { "" }
+  "\nNo run above takes {listed.join(", ")}{rest}. Use --run to try other inputs.\n"
+}
+
 fn sample_runs(stages: Stages, given_inputs: [Map<Text, Int>], max_steps: MaxSteps) -> Text {
   original = stages.original
   new_code = stages.optimized.program
   if given_inputs.is_empty() {
     picked = sampler.pick_samples(original, new_code, max_steps)
-    samples.render(original, picked) + sampler.describe_missed(original, picked)
+    samples.render(original, picked) + describe_missed(original, picked)
   } else {
     runs = given_inputs.map(inputs => samples.compare(original, new_code, inputs, max_steps))
     samples.render(original, runs)

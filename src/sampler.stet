@@ -1,14 +1,13 @@
 // Picks sample runs when none are given, by trying small inputs and keeping the runs that show
 // something new. The same program always gets the same runs.
 import random
-import ./liveness
+import ./inputs { sorted_names }
 import ./machine
 import ./program { Expression, Program }
 import ./samples { MaxSteps, Sample }
 
 const max_samples = 6
 const max_tries = 300
-const max_edges_listed = 5
 
 // A round of the search stops early if its runs are long, as they are in a loop that never ends.
 const round_budget = 2_000_000
@@ -20,9 +19,6 @@ const first_limit = 1000
 // may run the program's own number of lines and `per_try` more. Beyond that, the tries share
 // `per_step` lines for each step that the round could take.
 pub data LineLimits { per_try: Int = 30_000, per_step: Int = 5 }
-
-// Returns the variables that some path reads before it assigns to them.
-fn input_names(code: Program) -> List<Text> { liveness.inputs(code.blocks).sorted() }
 
 fn numbers_in(code: Program) -> List<Int> {
   var numbers = Set<Int>()
@@ -69,7 +65,7 @@ type Tries { names: List<Text>, values: List<List<Int>> }
 
 // The first try has no zeros, which make for a dull first example.
 fn Tries.new(code: Program) -> Tries {
-  names = input_names(code)
+  names = sorted_names(code.blocks)
   numbers = numbers_in(code)
   var rng = random.new(1)
   values = List.filled_by(if names.is_empty() { 1 } else { max_tries }, attempt => {
@@ -146,17 +142,4 @@ pub fn missed_edges(code: Program, shown: [Sample]) -> List<(Int, Int)> {
     code.blocks[from].exit is :branch(_, _, _)
       and not shown.any(sample => sample.before.path.takes(code, from, to))
   })
-}
-
-// Returns what ends the report after the runs that were picked. That's nothing if they miss no
-// edge, or if the program has no inputs to vary.
-pub fn describe_missed(code: Program, picked: [Sample]) -> Text {
-  missed = missed_edges(code, picked)
-  if missed.is_empty() or picked.all(sample => sample.inputs.is_empty()) { return "" }
-
-  listed = missed.first_items(max_edges_listed)
-    .map(((from, to)) => "{code.blocks[from].label} -> {code.blocks[to].label}")
-  rest_count = missed.size - listed.size
-  rest = if rest_count > 0 { " and {rest_count.with_commas()} more" } else { "" }
-  "\nNo run above takes {listed.join(", ")}{rest}. Use --run to try other inputs.\n"
 }

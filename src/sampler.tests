@@ -7,14 +7,9 @@ import ./parser
 const killed: [u8] = embed "../examples/killed.txt"
 const endless: [u8] = embed "../examples/endless.txt"
 
-fn picked(source: [u8], max_steps: MaxSteps = 1000) -> List<Sample> {
+pub fn picked(source: [u8], max_steps: MaxSteps = 1000) -> List<Sample> {
   code = parser.parse(source.utf8_lossy()).program
   pick_samples(code, optimizer.optimize(code, :may_not_end).program, max_steps)
-}
-
-test "an input is a variable that some path reads before it's assigned" {
-  source = "e:\nx = 1\nn = n + x\nif c goto l else j\nl:\ny = 2\ngoto j\nj:\nz = 3\nreturn y, z"
-  expect input_names(parser.parse(source).program) == ["c", "n", "y"]
 }
 
 test "the runs take each road once" {
@@ -77,21 +72,6 @@ test "the tries take little more memory than their numbers, however many inputs 
     limits: tasks.Limits { memory: 3 * numbers_size },
     () => picked(source).size,
   ) == 1
-}
-
-// The end of the report for a program with this many branches, which no run goes past.
-fn missed_of(branch_count: Int) -> Text {
-  var source = "b0:\nif 0 goto b1 else z\n"
-  for at in 1..branch_count { source.add("b{at}:\nif n goto b{at + 1} else b{at + 1}\n") }
-  source.add("b{branch_count}:\ngoto z\nz:\nreturn n")
-  describe_missed(parser.parse(source).program, picked(source))
-}
-
-test "five missed edges are listed, and the rest are counted" {
-  (count, rest) = each((5, ""), (6, " and 1 more"), (1005, " and 1,000 more"))
-  expect missed_of(count)
-    == "\nNo run above takes b0 -> b1, b1 -> b2, b2 -> b3, b3 -> b4, "
-      + "b4 -> b5{rest}. Use --run to try other inputs.\n"
 }
 
 test "each run is a real one of both programs, and shows something new" (seed: u64) {

@@ -52,17 +52,13 @@ fn block_table(code: Program, plan: Plan) -> Text {
   unicode.format_table(rows, [])
 }
 
-fn edge_name(code: Program, from: Int, to: Int) -> Text {
-  "{code.blocks[from].label} -> {code.blocks[to].label}"
-}
-
 // Returns no text if a calculation isn't due on any edge.
 fn edge_table(code: Program, plan: Plan) -> Text {
   var rows: List<List<Text>> = [["edge", "earliest", "insert"]]
   for (from, to) in code.edges() {
     if not plan.is_due(from, to) { continue }
     is_earliest = placement.is_earliest(plan.facts[from], plan.facts[to])
-    rows.push([edge_name(code, from, to), mark(is_earliest), mark(plan.inserts(from, to))])
+    rows.push([listing.edge(code, from, to), mark(is_earliest), mark(plan.inserts(from, to))])
   }
 
   if rows.size == 1 { "" } else { unicode.format_table(rows, []) + "\n" }
@@ -99,7 +95,10 @@ fn decision(code: Program, new_code: Program, plan: Plan, holder: Str) -> Text {
 
   edges = code.edges().filter(((from, to)) => plan.inserts(from, to))
   var text = ""
-  for (from, to) in edges { text.add("It's inserted on {edge_name(code, from, to)}.\n") }
+  for (from, to) in edges {
+    text.add("It's inserted on {listing.edge(code, from, to)}.\n")
+  }
+
   if not reusers.is_empty() {
     text.add("It's reused in {labels(code, reusers)}, from {holder}.\n")
   }
