@@ -2,8 +2,9 @@
 import ./meaning
 import ./program { Assignment, Expression, Operand, Operator, Program }
 
-// Why a run stopped before it returned.
-pub type Fault = no_value(Text) | division_by_zero | overflow | out_of_steps
+// Why a run stopped before it returned. A step is one visit to a block, however many lines that
+// has.
+pub type Fault = no_value(Text) | division_by_zero | overflow | out_of_steps | out_of_lines
 
 pub type Ending = returned(List<Int>) | stopped(Fault)
 
@@ -12,11 +13,11 @@ const max_blocks_kept = 12
 
 // What's kept of the blocks that a run entered, by their positions. It takes the same room however
 // long the run is. `size` and `line_count` are of the whole path.
-pub data PathSummary {
-  first_blocks: List<Int> = [],
+pub type PathSummary {
+  pub readonly first_blocks: List<Int> = [],
+  pub readonly size: Int = 0,
+  pub readonly line_count: Int = 0,
   last_block: Int? = none,
-  size: Int = 0,
-  line_count: Int = 0,
 
   // Whether the path took each edge, by its `edge_number`.
   is_taken: List<Bool>,
@@ -172,6 +173,7 @@ fn walk(
   spec expected = meaning.results_from(code.blocks, 0, SpecMap.of(inputs), max_steps)
   claim if succeeds { expected is some(all) and all == result }
   claim if fails and max_lines is none { expected is none }
+  claim if max_lines is none { never fails Fault.out_of_lines }
   claim if succeeds {
     every counted: Expression {
       (evaluations.get(counted) else 0)
@@ -208,7 +210,10 @@ fn walk(
     }
 
     block = code.blocks[at]
-    if max_lines is some(most) and path.line_count + block.line_count() > most { break }
+    if max_lines is some(most) and path.line_count + block.line_count() > most {
+      fail Fault.out_of_lines
+    }
+
     path.enter(code, at)
     assign_all(block.assignments, edit variables, edit evaluations)
     match block.exit {
@@ -221,8 +226,7 @@ fn walk(
   fail Fault.out_of_steps
 }
 
-// A step is one visit to a block. A run is also out of steps if its next block would take it past
-// `max_lines`.
+// The run is out of lines if its next block would take it past `max_lines`.
 pub fn run(code: Program, inputs: Map<Text, Int>, max_steps: Int, max_lines: Int? = none) -> Run {
   spec expected = meaning.results_from(code.blocks, 0, SpecMap.of(inputs), max_steps)
   claim if result.ending is :returned(results) {
@@ -239,6 +243,7 @@ pub fn run(code: Program, inputs: Map<Text, Int>, max_steps: Int, max_lines: Int
   }
 
   claim if max_lines is none { result.path.has_edges_of(code, inputs, max_steps) }
+  claim if max_lines is none { result.ending is not :stopped(:out_of_lines) }
 
   var path = PathSummary { is_taken: List.filled(2 * code.blocks.size, false) }
   var evaluations = Map<Expression, Int>()

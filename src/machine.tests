@@ -70,8 +70,10 @@ test "a run may use its last line, and enters no block that it hasn't the lines 
   code = parser.parse(countdown).program
   inputs: Map<Text, Int> = Map.of_pairs([("n", 3)])
   expect run(code, inputs, 100, max_lines: 12) == run(code, inputs, 100)
-  expect run(code, inputs, 100, max_lines: 11) == run(code, inputs, 4)
-  expect run(code, inputs, 100, max_lines: 10) == run(code, inputs, 3)
+
+  (max_lines, block_count) = each((11, 4), (10, 3))
+  expect run(code, inputs, 100, max_lines)
+    == Run { ..run(code, inputs, block_count), ending: :stopped(:out_of_lines) }
 }
 
 test "a run stops at a fault" {

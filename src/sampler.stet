@@ -43,21 +43,18 @@ fn pick_value(edit rng: random.Rng, numbers: [Int]) -> Int {
   }
 }
 
-// What the runs that were kept have shown.
-type Coverage { edges: Set<Int> = Set(), savings: Set<Expression> = Set() }
+// What the runs that were kept have shown, and the edges that they haven't.
+type Coverage { edges_left: List<(Int, Int)>, savings: Set<Expression> = Set() }
 
 // Returns whether the sample took a new edge, or saved work on a new expression.
-fn Coverage.add(edit self, sample: Sample) -> Bool {
-  had = @edges.size + @savings.size
-  for edge, is_taken in sample.before.path.is_taken {
-    if is_taken { @edges.add(edge) }
-  }
-
+fn Coverage.add(edit self, code: Program, sample: Sample) -> Bool {
+  (had_left, had_saved) = (@edges_left.size, @savings.size)
+  @edges_left.retain(((from, to)) => not sample.before.path.takes(code, from, to))
   for expression, count in sample.before.evaluations {
     if sample.after.count(expression) < count { @savings.add(expression) }
   }
 
-  @edges.size + @savings.size > had
+  @edges_left.size < had_left or @savings.size > had_saved
 }
 
 // The inputs to try. Each item of `values` is one try, and has a number for each name.
@@ -100,7 +97,7 @@ pub fn pick_samples(
   own_lines = original.blocks.sum(block => block.line_count()) + lines.per_try
   var waiting = List.filled_by(tries.values.size, attempt => attempt)
   var limit: Int = min(first_limit, max_steps)
-  var coverage = Coverage {}, kept = List<Sample>()
+  var coverage = Coverage { edges_left: original.edges() }, kept = List<Sample>()
   loop {
     var unfinished = List<Int>(), steps = 0
     var shared_lines = lines.per_step * (round_budget + limit)
@@ -111,16 +108,21 @@ pub fn pick_samples(
       match run.ending {
         :returned(_) => {
           sample = samples.compare(original, optimized, inputs, max_steps)
-          if coverage.add(sample) or kept.is_empty() { kept.push(sample) }
+          if coverage.add(original, sample) or kept.is_empty() { kept.push(sample) }
           if kept.size == max_samples { return kept }
         }
-        :stopped(:out_of_steps) => unfinished.push(attempt)
+        :stopped(:out_of_steps | :out_of_lines) => unfinished.push(attempt)
         :stopped(_) => {}
       }
 
       // A try that's out of lines is charged all of its steps, so that the round reaches the same
       // tries as it would have if that one had run on.
-      steps += if run.ending is :stopped(:out_of_steps) { limit } else { run.path.size }
+      steps += if run.ending is :stopped(:out_of_steps | :out_of_lines) {
+        limit
+      } else {
+        run.path.size
+      }
+
       if steps >= round_budget { break }
     }
 

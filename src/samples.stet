@@ -54,6 +54,7 @@ fn describe_ending(run: Run) -> Text {
     :stopped(:overflow) => "stops at a number that doesn't fit in 64 bits"
     :stopped(:out_of_steps) =>
       "is still running after {run.path.size.with_noun("block", "blocks")} (see --max-steps)"
+    :stopped(:out_of_lines) => panic("a run that's shown has no limit on its lines")
   }
 }
 
