@@ -109,6 +109,7 @@ fn evaluate(expression: Expression, variables: Map<Text, Int>) -> Int {
 fn read_all(operands: [Operand], variables: Map<Text, Int>) -> List<Int> {
   spec expected = meaning.values_of(operands, SpecMap.of(variables))
   claim if succeeds { expected is some(all) and all == result } else { expected is none }
+  claim never fails Fault.out_of_lines
 
   var values = List<Int>()
   for at, operand in operands {
@@ -127,6 +128,7 @@ fn assign_all(
   edit evaluations: Map<Expression, Int>,
 ) {
   spec start = SpecMap.of(old variables)
+  claim never fails Fault.out_of_lines
   claim if succeeds {
     identical(meaning.after_all(assignments, start), SpecMap.of(variables))
   } else {

@@ -1,3 +1,4 @@
+import random
 import tasks
 import ./generated
 import ./machine
@@ -67,7 +68,7 @@ test "no more than six runs are picked" {
 test "the tries take little more memory than their numbers, however many inputs there are" {
   input_count = each(200, 1000)
   source = "e:\nreturn {List.filled_by(input_count, at => "v{at}").join(", ")}"
-  numbers_size = 8 * max_tries * input_count
+  numbers_size = 8 * tries.max_tries * input_count
   expect tasks.isolated(
     limits: tasks.Limits { memory: 3 * numbers_size },
     () => picked(source).size,
@@ -144,7 +145,7 @@ test "giving up on endless tries changes no pick, however soon that is" (seed: u
   var rng = random.new(seed)
   code = maze(edit rng)
   max_steps: MaxSteps = if rng.chance(0.5) { 50 } else { 20_000 }
-  expect picked_within(code, max_steps, LineLimits { per_try: rng.below(100), per_step: 0 })
+  expect picked_within(code, max_steps, LineLimits { per_try: rng.below(100), per_block: 0 })
     == picked_within(code, max_steps, LineLimits {})
 }
 
@@ -153,6 +154,6 @@ test "a long try is picked just if its own lines or the shared ones are enough" 
   code = parser.parse(source).program
 
   // The program has 5 lines, and the long run takes 203.
-  (per_try, per_step, run_count) = each((198, 0, 2), (197, 0, 1), (0, 1, 2))
-  expect picked_within(code, 1000, LineLimits { per_try, per_step }).size == run_count
+  (per_try, per_block, run_count) = each((198, 0, 2), (197, 0, 1), (0, 1, 2))
+  expect picked_within(code, 1000, LineLimits { per_try, per_block }).size == run_count
 }
