@@ -54,7 +54,7 @@ proof fn path_has_an_original(code: Program, loops: Loops, plan: Plan, rotated: 
   }
 }
 
-pub proof fn it_is_safe(code: Program, loops: Loops, plan: Plan, rotated: Rotated) {
+pub proof fn carried_plan_is_safe(code: Program, loops: Loops, plan: Plan, rotated: Rotated) {
   require unfolds(code.blocks, rotated)
   require plan.fits(code.blocks), plan.is_never_wasted(code.blocks, loops)
 
@@ -81,7 +81,7 @@ pub proof fn it_is_safe(code: Program, loops: Loops, plan: Plan, rotated: Rotate
   }
 }
 
-pub proof fn it_costs_the_same(
+pub proof fn carried_plan_costs_the_same(
   code: Program,
   plan: Plan,
   rotated: Rotated,
@@ -99,6 +99,6 @@ pub proof fn it_costs_the_same(
   if steps > 0
       and after_all(new_blocks[at].assignments, values) is some(end)
       and next_block(new_blocks[at].exit, end) is some(to) {
-    it_costs_the_same(code, plan, rotated, to, end, steps - 1)
+    carried_plan_costs_the_same(code, plan, rotated, to, end, steps - 1)
   }
 }

@@ -37,7 +37,7 @@ pub proof fn runs_are_preserved(
   values = SpecMap.of(inputs)
   if optimize(code, loops) returns optimized
       and meaning.results_from(code.blocks, 0, values, steps) is not none {
-    simulation.runs_alike(
+    simulation.rewriting_keeps_run_from(
       code,
       optimized.moves,
       optimized.program.blocks,
@@ -259,7 +259,7 @@ pub proof fn no_safe_placement_is_cheaper(
 
   if optimize(code, loops) returns optimized
       and meaning.results_from(code.blocks, 0, values, steps) is not none {
-    simulation.runs_alike(
+    simulation.rewriting_keeps_run_from(
       code,
       optimized.moves,
       optimized.program.blocks,
@@ -303,7 +303,7 @@ pub proof fn rotating_changes_no_run(
   }
 
   if rotate(code) returns rotated {
-    unfolding.runs_alike(code.blocks, rotated, 0, values, steps, expression)
+    unfolding.rotating_keeps_run_from(code.blocks, rotated, 0, values, steps, expression)
   }
 }
 
@@ -328,8 +328,8 @@ pub proof fn rotated_runs_are_preserved(
   if rotate(code) returns rotated
       and optimize(rotated.program, loops) returns optimized
       and meaning.results_from(code.blocks, 0, values, max_steps) is not none {
-    unfolding.runs_alike(code.blocks, rotated, 0, values, max_steps, expression)
-    simulation.runs_alike(
+    unfolding.rotating_keeps_run_from(code.blocks, rotated, 0, values, max_steps, expression)
+    simulation.rewriting_keeps_run_from(
       rotated.program,
       optimized.moves,
       optimized.program.blocks,
@@ -432,8 +432,8 @@ pub proof fn rotating_never_costs_more(
       and rotate(code) returns rotated
       and optimize(rotated.program, loops) returns optimized
       and meaning.results_from(code.blocks, 0, values, steps) is not none {
-    unfolding.runs_alike(code.blocks, rotated, 0, values, steps, expression)
-    simulation.runs_alike(
+    unfolding.rotating_keeps_run_from(code.blocks, rotated, 0, values, steps, expression)
+    simulation.rewriting_keeps_run_from(
       code,
       usual.moves,
       usual.program.blocks,
@@ -444,7 +444,7 @@ pub proof fn rotating_never_costs_more(
       2 * steps,
       expression,
     )
-    simulation.runs_alike(
+    simulation.rewriting_keeps_run_from(
       rotated.program,
       optimized.moves,
       optimized.program.blocks,
@@ -456,8 +456,8 @@ pub proof fn rotating_never_costs_more(
       expression,
     )
     if usual.moves.first_where(move => move.plan.expression == expression) is some(usual_move) {
-      carrying.it_is_safe(code, loops, usual_move.plan, rotated)
-      carrying.it_costs_the_same(code, usual_move.plan, rotated, 0, values, steps)
+      carrying.carried_plan_is_safe(code, loops, usual_move.plan, rotated)
+      carrying.carried_plan_costs_the_same(code, usual_move.plan, rotated, 0, values, steps)
       rival = carrying.carried_over(usual_move.plan, rotated)
       if optimized.moves.first_where(move => move.plan.expression == expression) is some(move) {
         rivals.plan_is_cheapest(rotated.program, loops, move.plan, rival, values, steps)
@@ -533,7 +533,14 @@ pub proof fn merged_runs_are_preserved(
 
   optimizing_keeps_the_meaning(code, loops, inputs, max_steps, expression)
   if rotate(code) returns rotated {
-    unfolding.runs_alike(code.blocks, rotated, 0, SpecMap.of(inputs), max_steps, expression)
+    unfolding.rotating_keeps_run_from(
+      code.blocks,
+      rotated,
+      0,
+      SpecMap.of(inputs),
+      max_steps,
+      expression,
+    )
     optimizing_keeps_the_meaning(rotated.program, loops, inputs, max_steps, expression)
   }
 }
@@ -554,7 +561,7 @@ proof fn optimizing_keeps_the_meaning(
   }
 
   if optimize(code, loops) returns optimized and results is not none {
-    simulation.runs_alike(
+    simulation.rewriting_keeps_run_from(
       code,
       optimized.moves,
       optimized.program.blocks,

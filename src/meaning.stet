@@ -133,3 +133,20 @@ pub proof fn runs_in_turn(first: [Assignment], second: [Assignment], values: Spe
 
   if second.size > 0 { runs_in_turn(first, second[..second.size - 1], values) }
 }
+
+// A `return` gives the same results wherever its variables have the same values.
+pub proof fn same_results(
+  operands: [Operand],
+  values: SpecMap<Text, Int>,
+  new_values: SpecMap<Text, Int>,
+) {
+  require every operand in operands {
+    if operand is :variable(name) { new_values.get(name) == values.get(name) }
+  }
+
+  claim values_of(operands, new_values) == values_of(operands, values)
+
+  if operands.size > 0 {
+    same_results(operands[..operands.size - 1], values, new_values)
+  }
+}

@@ -1,9 +1,9 @@
 // The proof that merging a temporary into a variable changes no run. At each point, the variable
 // holds the value of whichever of the two is live, and every other variable has its own.
 import ./liveness
-import ./meaning { after_all, after_one, count_from, count_in, next_block, results_from, values_of }
+import ./meaning { after_all, after_one, count_from, count_in, next_block, results_from }
 import ./merging { Live, Pair }
-import ./program { Assignment, Block, Expression, Operand }
+import ./program { Assignment, Block, Expression }
 
 pub spec fn live_before(pair: Pair, assignments: [Assignment], after: Live) -> Live {
   Live {
@@ -190,23 +190,7 @@ proof fn evaluations_stay(pair: Pair, block: Block, count: Int, counted: Express
   if count > 0 { evaluations_stay(pair, block, count - 1, counted) }
 }
 
-proof fn same_results(
-  operands: [Operand],
-  values: SpecMap<Text, Int>,
-  new_values: SpecMap<Text, Int>,
-) {
-  require every operand in operands {
-    if operand is :variable(name) { new_values.get(name) == values.get(name) }
-  }
-
-  claim values_of(operands, new_values) == values_of(operands, values)
-
-  if operands.size > 0 {
-    same_results(operands[..operands.size - 1], values, new_values)
-  }
-}
-
-proof fn runs_alike(
+proof fn merging_keeps_run_from(
   pair: Pair,
   blocks: [Block],
   new_blocks: [Block],
@@ -240,9 +224,9 @@ proof fn runs_alike(
       and after_all(new_blocks[at].assignments, new_values) is some(new_end) {
     prove next_block(block.exit, new_end) == next_block(block.exit, end)
     if block.exit is :finish(results) {
-      same_results(results, end, new_end)
+      meaning.same_results(results, end, new_end)
     } else if next_block(block.exit, end) is some(to) and 0 <= to < blocks.size {
-      runs_alike(
+      merging_keeps_run_from(
         pair,
         blocks,
         new_blocks,
@@ -258,7 +242,7 @@ proof fn runs_alike(
   }
 }
 
-proof fn whole_runs_alike(
+proof fn merging_keeps_every_run(
   pair: Pair,
   blocks: [Block],
   new_blocks: [Block],
@@ -279,7 +263,18 @@ proof fn whole_runs_alike(
     }
   } by {
     values = SpecMap.of(inputs)
-    runs_alike(pair, blocks, new_blocks, temporary, variable, 0, values, values, steps, counted)
+    merging_keeps_run_from(
+      pair,
+      blocks,
+      new_blocks,
+      temporary,
+      variable,
+      0,
+      values,
+      values,
+      steps,
+      counted,
+    )
   }
 }
 
@@ -300,6 +295,6 @@ pub proof fn changes_nothing_else(pair: Pair, blocks: [Block], new_blocks: [Bloc
       if is_safe_by(pair, blocks, temporary, variable) { have_same_runs(blocks, new_blocks) }
     }
   } by {
-    whole_runs_alike(pair, blocks, new_blocks, temporary, variable)
+    merging_keeps_every_run(pair, blocks, new_blocks, temporary, variable)
   }
 }

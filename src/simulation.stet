@@ -4,10 +4,10 @@ import ./analysis { first_of, last_of }
 import ./counting
 import ./meaning {
   after_all, after_one, count_from, count_in, expression_value, next_block, results_from,
-  runs_in_turn, values_of,
+  runs_in_turn,
 }
 import ./optimizer { Move }
-import ./program { Assignment, Block, Expression, Operand, Program }
+import ./program { Assignment, Block, Expression, Program }
 import ./rewriting {
   are_sound, inserted, is_inserted, is_known, is_rewrite, is_wanted, replaced, rewritten,
 }
@@ -262,24 +262,6 @@ proof fn edge_keeps_step(
   }
 }
 
-proof fn same_results(
-  code: Program,
-  operands: [Operand],
-  values: SpecMap<Text, Int>,
-  new_values: SpecMap<Text, Int>,
-) {
-  require agree(code, values, new_values)
-  require every operand in operands {
-    if operand is :variable(name) { code.mentions(name) }
-  }
-
-  claim values_of(operands, new_values) == values_of(operands, values)
-
-  if operands.size > 0 {
-    same_results(code, operands[..operands.size - 1], values, new_values)
-  }
-}
-
 // How many blocks the new program enters in getting from block `from` to the start of the next.
 spec fn hops(code: Program, new_blocks: [Block], from: Int, new_end: SpecMap<Text, Int>) -> Int {
   if new_blocks.get(from) is some(block)
@@ -332,7 +314,7 @@ proof fn crosses_edge(
 }
 
 // The new run may take twice the steps, since it can pass through a split edge after each block.
-pub proof fn runs_alike(
+pub proof fn rewriting_keeps_run_from(
   code: Program,
   moves: [Move],
   new_blocks: [Block],
@@ -368,7 +350,7 @@ pub proof fn runs_alike(
       and after_all(body, new_values) is some(new_end) {
     if block.exit is :finish(results) {
       counting.last_block_settles(code, moves, at, expression)
-      same_results(code, results, end, new_end)
+      meaning.same_results(results, end, new_end)
     } else if next_block(block.exit, end) is some(to) {
       counting.step_balances(code, moves, at, to, expression)
       counting.edge_borrows_once(moves, at, to, expression)
@@ -377,7 +359,7 @@ pub proof fn runs_alike(
         crosses_edge(
           code, moves, new_blocks, at, to, new_values, new_end, next, new_steps, expression,
         )
-        runs_alike(
+        rewriting_keeps_run_from(
           code,
           moves,
           new_blocks,

@@ -157,13 +157,13 @@ pub fn tidy(blocks: [Block]) -> Tidied {
     variables: program.variables_in(blocks),
   }
 
-  proof whole_runs_alike(blocks, is_reached, positions, tidied)
+  proof tidying_keeps_every_run(blocks, is_reached, positions, tidied)
   proof all_stay_reachable(blocks, is_reached, positions, tidied.program.blocks)
 
   tidied
 }
 
-proof fn runs_alike(
+proof fn tidying_keeps_run_from(
   blocks: [Block],
   is_reached: [Bool],
   positions: [Int],
@@ -182,11 +182,16 @@ proof fn runs_alike(
   if steps > 0
       and after_all(blocks[at].assignments, values) is some(end)
       and next_block(blocks[at].exit, end) is some(to) {
-    runs_alike(blocks, is_reached, positions, kept, to, end, steps - 1, counted)
+    tidying_keeps_run_from(blocks, is_reached, positions, kept, to, end, steps - 1, counted)
   }
 }
 
-proof fn whole_runs_alike(blocks: [Block], is_reached: [Bool], positions: [Int], tidied: Tidied) {
+proof fn tidying_keeps_every_run(
+  blocks: [Block],
+  is_reached: [Bool],
+  positions: [Int],
+  tidied: Tidied,
+) {
   spec kept = tidied.program.blocks
   spec added = tidied.added_steps()
 
@@ -205,7 +210,16 @@ proof fn whole_runs_alike(blocks: [Block], is_reached: [Bool], positions: [Int],
       }
     }
   } by {
-    runs_alike(blocks, is_reached, positions, kept, 0, SpecMap.of(inputs), steps, counted)
+    tidying_keeps_run_from(
+      blocks,
+      is_reached,
+      positions,
+      kept,
+      0,
+      SpecMap.of(inputs),
+      steps,
+      counted,
+    )
   }
 }
 

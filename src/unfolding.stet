@@ -34,7 +34,7 @@ pub spec fn unfolds(blocks: [Block], rotated: Rotated) -> Bool {
     }
 }
 
-pub proof fn runs_alike(
+pub proof fn rotating_keeps_run_from(
   blocks: [Block],
   rotated: Rotated,
   at: Int,
@@ -55,7 +55,7 @@ pub proof fn runs_alike(
   if steps > 0
       and after_all(new_blocks[at].assignments, values) is some(end)
       and next_block(new_blocks[at].exit, end) is some(to) {
-    runs_alike(blocks, rotated, to, end, steps - 1, counted)
+    rotating_keeps_run_from(blocks, rotated, to, end, steps - 1, counted)
   }
 }
 
