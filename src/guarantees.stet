@@ -1,21 +1,22 @@
-// What the optimizer is proved to do, for every program and all inputs.
+// What the optimizer is proved to do, for every program and all inputs. Each function is one
+// guarantee, which its `require` and `claim` lines state. The lines after those are its proof.
 import ./analysis { Loops, does_without, is_always_brought, last_of, passes }
-import ./carrying
 import ./counting
 import ./machine
 import ./meaning
 import ./merging { merge }
-import ./optimizer { Move, optimize }
+import ./optimizer { optimize }
 import ./parser
-import ./program { Assignment, Expression, Program }
-import ./rewriting { inserted, is_inserted, is_known, replaced }
+import ./program { Expression, Program }
+import ./rewriting { inserted, is_known, replaced }
 import ./rivals { Rival }
 import ./rotation { rotate }
 import ./routes { Trail, are_all_reachable }
 import ./sampler
 import ./samples { MaxSteps }
-import ./simulation
+import ./staleness { is_stale_after }
 import ./unfolding
+import ./whole_runs { optimizing_keeps_the_meaning, rotating_keeps_the_meaning }
 
 // A run that completed before still completes, returns the same results, and evaluates no
 // expression more often. It's given twice the steps, since each edge that it takes may have been
@@ -34,21 +35,7 @@ pub proof fn runs_are_preserved(
     after.ending == before.ending and after.count(expression) <= before.count(expression)
   }
 
-  values = SpecMap.of(inputs)
-  if optimize(code, loops) returns optimized
-      and meaning.results_from(code.blocks, 0, values, steps) is not none {
-    simulation.rewriting_keeps_run_from(
-      code,
-      optimized.moves,
-      optimized.program.blocks,
-      0,
-      values,
-      values,
-      steps,
-      2 * steps,
-      expression,
-    )
-  }
+  optimizing_keeps_the_meaning(code, loops, inputs, steps, expression)
 }
 
 // The same, from the blocks that the student wrote to the sample that's printed. "Before" is just
@@ -125,45 +112,6 @@ pub proof fn nothing_needless_is_inserted(
   }
 }
 
-// One of these assigns to an operand, and none after it evaluates the expression. This doesn't use
-// the optimizer's own idea of a kill, so that can't be given an exception.
-spec fn ends_stale(assignments: [Assignment], expression: Expression) -> Bool {
-  last = assignments.last() else return false
-  (expression.left is :variable(left) and left == last.target)
-    or (expression.right is :variable(right) and right == last.target)
-    or (not last.evaluates(expression)
-      and ends_stale(assignments[..assignments.size - 1], expression))
-}
-
-// After its first block assigns to an operand, nothing on this path calculates the expression anew.
-spec fn is_stale_along(code: Program, move: Move, path: [Int]) -> Bool {
-  path.size >= 2
-    and (every at in path { 0 <= at < code.blocks.size })
-    and ends_stale(code.blocks[path[0]].assignments, move.plan.expression)
-    and (every step in 1..path.size - 1 {
-      last_of(code.blocks[path[step]].assignments, move.plan.expression) != :evaluation
-    })
-    and every step in 1..path.size {
-      code.blocks[path[step - 1]].exit.leads_to(path[step])
-        and not is_inserted(move, path[step - 1], path[step])
-    }
-}
-
-// The same is true after `earlier`, which begins block `at`. Either the operand was assigned there,
-// or the path ends at that block.
-spec fn is_stale_after(
-  code: Program,
-  move: Move,
-  path: [Int],
-  at: Int,
-  earlier: [Assignment],
-) -> Bool {
-  ends_stale(earlier, move.plan.expression)
-    or (is_stale_along(code, move, path)
-      and path.last() == at
-      and last_of(earlier, move.plan.expression) != :evaluation)
-}
-
 // Assigning to an operand ends the reuse of an earlier value. The next evaluation is still one in
 // the new program, whether it's in the same block or any number of blocks later.
 pub proof fn a_kill_ends_reuse(code: Program, loops: Loops, path: [Int], at: Int, index: Int) {
@@ -189,28 +137,9 @@ pub proof fn a_kill_ends_reuse(code: Program, loops: Loops, path: [Int], at: Int
         not is_known(move, at, assignments[..index])
       }
     } by {
-      stale_is_killed(assignments[..index], move.plan.expression)
-      if is_stale_along(code, move, path) { stays_unknown(code, move, path, path.size - 1) }
+      staleness.stale_is_unknown(code, move, path, at, assignments[..index])
     }
   }
-}
-
-proof fn stale_is_killed(assignments: [Assignment], expression: Expression) {
-  claim ends_stale(assignments, expression) == (last_of(assignments, expression) == :kill)
-
-  if assignments.size > 0 {
-    stale_is_killed(assignments[..assignments.size - 1], expression)
-  }
-}
-
-proof fn stays_unknown(code: Program, move: Move, path: [Int], step: Int) {
-  require move.plan.fits(code.blocks), is_stale_along(code, move, path), 1 <= step < path.size
-  decreases step
-  claim not is_known(move, path[step], [])
-
-  stale_is_killed(code.blocks[path[0]].assignments, move.plan.expression)
-  if step > 1 { stays_unknown(code, move, path, step - 1) }
-  analysis.untouched_both_ways(code.blocks[path[step - 1]].assignments, move.plan.expression)
 }
 
 // An evaluation becomes a copy if every path to it already has the value. That each block is
@@ -257,25 +186,8 @@ pub proof fn no_safe_placement_is_cheaper(
     after.count(expression) <= rival.count_from(code.blocks, 0, values, steps, expression)
   }
 
-  if optimize(code, loops) returns optimized
-      and meaning.results_from(code.blocks, 0, values, steps) is not none {
-    simulation.rewriting_keeps_run_from(
-      code,
-      optimized.moves,
-      optimized.program.blocks,
-      0,
-      values,
-      values,
-      steps,
-      2 * steps,
-      expression,
-    )
-    if optimized.moves.first_where(move => move.plan.expression == expression) is some(move) {
-      rivals.plan_is_cheapest(code, loops, move.plan, rival, values, steps)
-    } else {
-      counting.absent_is_never_counted(code, 0, values, steps, expression)
-    }
-  }
+  whole_runs.no_rival_is_cheaper(code, loops, inputs, steps, expression, rival)
+  optimizing_keeps_the_meaning(code, loops, inputs, steps, expression)
 }
 
 // Rotating alone changes no run. It does the same assignments in the same steps, and completes just
@@ -302,9 +214,7 @@ pub proof fn rotating_changes_no_run(
     }
   }
 
-  if rotate(code) returns rotated {
-    unfolding.rotating_keeps_run_from(code.blocks, rotated, 0, values, steps, expression)
-  }
+  rotating_keeps_the_meaning(code, inputs, steps, expression)
 }
 
 // With --rotate-loops too, a sample's new run returns what the student's program does, and
@@ -324,22 +234,9 @@ pub proof fn rotated_runs_are_preserved(
       and sample.after.count(expression) <= sample.before.count(expression)
   }
 
-  values = SpecMap.of(inputs)
-  if rotate(code) returns rotated
-      and optimize(rotated.program, loops) returns optimized
-      and meaning.results_from(code.blocks, 0, values, max_steps) is not none {
-    unfolding.rotating_keeps_run_from(code.blocks, rotated, 0, values, max_steps, expression)
-    simulation.rewriting_keeps_run_from(
-      rotated.program,
-      optimized.moves,
-      optimized.program.blocks,
-      0,
-      values,
-      values,
-      max_steps,
-      2 * max_steps,
-      expression,
-    )
+  rotating_keeps_the_meaning(code, inputs, max_steps, expression)
+  if rotate(code) returns rotated {
+    optimizing_keeps_the_meaning(rotated.program, loops, inputs, max_steps, expression)
   }
 }
 
@@ -427,46 +324,11 @@ pub proof fn rotating_never_costs_more(
     after.ending == without.ending and after.count(expression) <= without.count(expression)
   }
 
-  values = SpecMap.of(inputs)
-  if optimize(code, loops) returns usual
-      and rotate(code) returns rotated
-      and optimize(rotated.program, loops) returns optimized
-      and meaning.results_from(code.blocks, 0, values, steps) is not none {
-    unfolding.rotating_keeps_run_from(code.blocks, rotated, 0, values, steps, expression)
-    simulation.rewriting_keeps_run_from(
-      code,
-      usual.moves,
-      usual.program.blocks,
-      0,
-      values,
-      values,
-      steps,
-      2 * steps,
-      expression,
-    )
-    simulation.rewriting_keeps_run_from(
-      rotated.program,
-      optimized.moves,
-      optimized.program.blocks,
-      0,
-      values,
-      values,
-      steps,
-      2 * steps,
-      expression,
-    )
-    if usual.moves.first_where(move => move.plan.expression == expression) is some(usual_move) {
-      carrying.carried_plan_is_safe(code, loops, usual_move.plan, rotated)
-      carrying.carried_plan_costs_the_same(code, usual_move.plan, rotated, 0, values, steps)
-      rival = carrying.carried_over(usual_move.plan, rotated)
-      if optimized.moves.first_where(move => move.plan.expression == expression) is some(move) {
-        rivals.plan_is_cheapest(rotated.program, loops, move.plan, rival, values, steps)
-      } else {
-        counting.absent_is_never_counted(rotated.program, 0, values, steps, expression)
-      }
-    } else {
-      counting.absent_is_never_counted(code, 0, values, steps, expression)
-    }
+  whole_runs.unrotated_is_no_cheaper(code, loops, inputs, steps, expression)
+  optimizing_keeps_the_meaning(code, loops, inputs, steps, expression)
+  rotating_keeps_the_meaning(code, inputs, steps, expression)
+  if rotate(code) returns rotated {
+    optimizing_keeps_the_meaning(rotated.program, loops, inputs, steps, expression)
   }
 }
 
@@ -532,45 +394,8 @@ pub proof fn merged_runs_are_preserved(
   }
 
   optimizing_keeps_the_meaning(code, loops, inputs, max_steps, expression)
+  rotating_keeps_the_meaning(code, inputs, max_steps, expression)
   if rotate(code) returns rotated {
-    unfolding.rotating_keeps_run_from(
-      code.blocks,
-      rotated,
-      0,
-      SpecMap.of(inputs),
-      max_steps,
-      expression,
-    )
     optimizing_keeps_the_meaning(rotated.program, loops, inputs, max_steps, expression)
-  }
-}
-
-proof fn optimizing_keeps_the_meaning(
-  code: Program,
-  loops: Loops,
-  inputs: Map<Text, Int>,
-  steps: MaxSteps,
-  expression: Expression,
-) {
-  spec values = SpecMap.of(inputs)
-  spec results = meaning.results_from(code.blocks, 0, values, steps)
-  claim if optimize(code, loops) returns optimized and results is not none {
-    meaning.results_from(optimized.program.blocks, 0, values, 2 * steps) == results
-      and meaning.count_from(optimized.program.blocks, 0, values, 2 * steps, expression)
-        <= meaning.count_from(code.blocks, 0, values, steps, expression)
-  }
-
-  if optimize(code, loops) returns optimized and results is not none {
-    simulation.rewriting_keeps_run_from(
-      code,
-      optimized.moves,
-      optimized.program.blocks,
-      0,
-      values,
-      values,
-      steps,
-      2 * steps,
-      expression,
-    )
   }
 }
