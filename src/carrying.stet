@@ -19,14 +19,17 @@ spec fn holds(plan: Plan, rotated: Rotated, at: Int) -> Bool {
   rotated.origins.get(at) is some(origin) and plan.covers(origin.at) and plan.is_known(origin.at)
 }
 
-// Does in each block, and on each edge, what the plan does in the original.
-pub spec fn carried_over(plan: Plan, rotated: Rotated) -> Rival {
-  claim every at: Int { result.holders.has(at) == holds(plan, rotated, at) }
-  claim every from: Int {
+// The rival does in each block, and on each edge, what the plan does in the original.
+pub spec fn is_carried_over(rival: Rival, plan: Plan, rotated: Rotated) -> Bool {
+  (every at: Int { rival.holders.has(at) == holds(plan, rotated, at) }) and every from: Int {
     every to: Int {
-      result.edges.has((from, to)) == inserts(plan, rotated, from, to)
+      rival.edges.has((from, to)) == inserts(plan, rotated, from, to)
     }
   }
+}
+
+pub spec fn carried_over(plan: Plan, rotated: Rotated) -> Rival {
+  claim is_carried_over(result, plan, rotated)
 
   positions = range_list(0, rotated.origins.size)
   Rival {
@@ -54,12 +57,18 @@ proof fn path_has_an_original(code: Program, loops: Loops, plan: Plan, rotated: 
   }
 }
 
-pub proof fn carried_plan_is_safe(code: Program, loops: Loops, plan: Plan, rotated: Rotated) {
-  require unfolds(code.blocks, rotated)
+pub proof fn carried_plan_is_safe(
+  code: Program,
+  loops: Loops,
+  plan: Plan,
+  rotated: Rotated,
+  rival: Rival,
+) {
+  require unfolds(code.blocks, rotated), is_carried_over(rival, plan, rotated)
   require plan.fits(code.blocks), plan.is_never_wasted(code.blocks, loops)
 
   spec new_blocks = rotated.program.blocks
-  claim carried_over(plan, rotated).is_safe(new_blocks, plan.expression, loops)
+  claim rival.is_safe(new_blocks, plan.expression, loops)
 
   prove every from, block in new_blocks {
     every to in 0..new_blocks.size {
@@ -85,20 +94,22 @@ pub proof fn carried_plan_costs_the_same(
   code: Program,
   plan: Plan,
   rotated: Rotated,
+  rival: Rival,
   at: Int,
   values: SpecMap<Text, Int>,
   steps: Int,
 ) {
   require unfolds(code.blocks, rotated), plan.fits(code.blocks), 0 <= at < rotated.origins.size
+  require is_carried_over(rival, plan, rotated)
   decreases steps
 
   spec new_blocks = rotated.program.blocks
-  claim carried_over(plan, rotated).count_from(new_blocks, at, values, steps, plan.expression)
+  claim rival.count_from(new_blocks, at, values, steps, plan.expression)
     == planned_count(plan, code.blocks, rotated.origins[at].at, values, steps)
 
   if steps > 0
       and after_all(new_blocks[at].assignments, values) is some(end)
       and next_block(new_blocks[at].exit, end) is some(to) {
-    carried_plan_costs_the_same(code, plan, rotated, to, end, steps - 1)
+    carried_plan_costs_the_same(code, plan, rotated, rival, to, end, steps - 1)
   }
 }

@@ -118,8 +118,8 @@ pub proof fn unrotated_is_no_cheaper(
   if optimize(code, loops) returns usual and rotate(code) returns rotated {
     if usual.moves.first_where(move => move.plan.expression == expression) is some(move) {
       rival = carrying.carried_over(move.plan, rotated)
-      carrying.carried_plan_is_safe(code, loops, move.plan, rotated)
-      carrying.carried_plan_costs_the_same(code, move.plan, rotated, 0, values, steps)
+      carrying.carried_plan_is_safe(code, loops, move.plan, rotated, rival)
+      carrying.carried_plan_costs_the_same(code, move.plan, rotated, rival, 0, values, steps)
       no_rival_is_cheaper(rotated.program, loops, inputs, steps, expression, rival)
     } else {
       counting.absent_is_never_counted(code, 0, values, steps, expression)
