@@ -7,7 +7,7 @@ const while_loop: [u8] = embed "../examples/while.txt"
 const while_report: [u8] = embed "../examples/while.report.txt"
 const golden = embed "../golden/"
 
-test "the whole report, with the runs that the command picks" with scenarios {
+test "the diamond's whole report is as in examples/, with the runs that are picked" with scenarios {
   with_tool(() => {
     expect run_command("diamond")
       == CommandResult { exit_code: 0, stdout: diamond_report.utf8_lossy() }

@@ -21,7 +21,7 @@ test "the inputs are the variables that are live at the start, taken one by one"
   for code in generated.programs_with_loops(seed, count: 3) { check_inputs(code.blocks) }
 }
 
-test "the inputs are those that are live at the start, among more than 64 variables" (seed: u64) {
+test "the inputs are the variables that are live at the start, even past 64 of them" (seed: u64) {
   var rng = random.new(seed), lines = List<Text>()
   for _ in 0..20 {
     lines.push(List.filled_by(20, _ => "v{rng.below(200)} = v{rng.below(200)}").join("\n"))

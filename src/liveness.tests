@@ -1,8 +1,6 @@
-import ./parser
+import ./one_line
 
-fn live_at_starts(source: Str) -> List<Bool> {
-  at_starts(parser.parse(source.replace("; ", "\n")).program.blocks, "x")
-}
+fn live_at_starts(source: Str) -> List<Bool> { at_starts(one_line.parse(source).blocks, "x") }
 
 test live_at_starts {
   "e:; x = x + 1; goto z; z:; return"                     => [true, false]

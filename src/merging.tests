@@ -1,12 +1,9 @@
 import ./analysis { Loops }
-import ./listing
-import ./parser
+import ./one_line
 
-// Both the source and the result have "; " between their lines.
 fn merged(source: Str, loops: Loops = :may_not_end) -> Text {
-  code = parser.parse(source.replace("; ", "\n")).program
-  new_code = merge(code, optimizer.optimize(code, loops)).program
-  listing.plain(new_code).lines().map(line => line.trim()).join("; ")
+  code = one_line.parse(source)
+  one_line.text(merge(code, optimizer.optimize(code, loops)).program)
 }
 
 test "a value is saved, inserted and reused in the student's variable" {
@@ -34,7 +31,7 @@ test "the variable isn't used if it's assigned on the way to a reuse" {
     .contains("y = t1")
 }
 
-test "it's used if it's only assigned afterward, on another road, or to itself" {
+test "the variable is used if it's only assigned afterward, on another road, or to itself" {
   expect merged("e:; x = a + b; y = a + b; x = 0; return") == "e:; x = a + b; y = x; x = 0; return"
   expect merged("e:; x = a + b; if c goto l else r; l:; x = 0; return x; r:; y = a + b; return y")
     == "e:; x = a + b; if c goto l else r; l:; x = 0; return x; r:; y = x; return y"
@@ -42,14 +39,14 @@ test "it's used if it's only assigned afterward, on another road, or to itself" 
     == "e:; x = a + b; x = x; x = x; y = x; return"
 }
 
-test "it isn't used if an inserted line would overwrite what's still to be read" {
+test "the variable isn't used if an inserted line would overwrite what's still to be read" {
   ending = each("return x", "z = x; return", "z = 1 - x; return", "if x goto z else z; z:; return")
   start = each("", "x = 5; ")
   expect merged("e:; {start}if c goto l else j; l:; x = a + b; goto j; j:; y = a + b; {ending}")
     .contains("y = t1")
 }
 
-test "it's used if the old value was read before that, or is assigned before it's read" {
+test "the variable is used if it was read before an insertion, or is assigned before it's read" {
   expect merged("e:; if x goto l else j; l:; x = a + b; goto j; j:; y = a + b; x = 1; return x")
     == "e:; if x goto l else e_to_j; l:; x = a + b; goto j; j:; y = x; x = 1; return x; "
       + "e_to_j:; x = a + b; goto j"
@@ -62,7 +59,7 @@ test "an inserted line never assigns to an operand of a value that's waiting to 
     .ends_with("r:; u = x * 2; t1 = a + b; goto j; j:; y = t1; v = u; return y, v")
 }
 
-test "nor to an operand of a needless line that's inserted before a loop with no way out" {
+test "an inserted line never assigns to an operand of a needless one, before an endless loop" {
   source = "e:; if c goto l else spin; l:; x = a + b; y = a + b; z = 1 / x; goto spin; "
     + "spin:; goto spin"
   expect merged(source, :always_end).ends_with("e_to_spin:; t1 = a + b; t2 = 1 / x; goto spin")
@@ -73,7 +70,7 @@ test "two values share a variable if they take turns" {
     == "e:; x = a + b; y = x; x = a * b; z = x; return y, z"
 }
 
-test "if they overlap, it goes to the first that can have it" {
+test "if two values overlap, the variable goes to the first that can have it" {
   expect merged("e:; x = a + b; x = a * b; y = a + b; z = a * b; return y, z")
     == "e:; t1 = a + b; x = t1; x = a * b; y = t1; z = x; return y, z"
 

@@ -1,10 +1,10 @@
 import ./by_the_book
 import ./generated
-import ./parser
+import ./one_line
 
-// The source has "; " between its lines. Returns each loop's head and test, inner loops first.
+// Returns each loop's head and test, inner loops first.
 fn tests_in(source: Str) -> Text {
-  code = parser.parse(source.replace("; ", "\n")).program
+  code = one_line.parse(source)
   find(code)
     .map(found => {
       "{code.blocks[found.head].label}({found.test.map(at => code.blocks[at].label).join(" ")})"
@@ -16,7 +16,7 @@ test "a while loop's head is its test, whichever side stays in the loop" {
   expect tests_in("h:; if c goto {each("b else z", "z else b")}; b:; goto h; z:; return") == "h(h)"
 }
 
-test "a test goes on while each block has one way in, and tests the loop too" {
+test "a loop's test goes on while each block has one way in, and tests the loop too" {
   top = "h:; if p goto i else z; i:; if q goto b else z; z:; return; "
   expect tests_in(top + "b:; goto h") == "h(h i)"
   expect tests_in(top + "b:; if r goto h else z") == "h(h i)"

@@ -2,13 +2,12 @@ import random
 import ./generated
 import ./listing
 import ./machine
+import ./one_line
 import ./parser
 import ./program
 
-// Both the source and the result have "; " between their lines.
 fn optimized(source: Str) -> Text {
-  code = parser.parse(source.replace("; ", "\n")).program
-  listing.plain(optimize(code, :may_not_end).program).lines().map(line => line.trim()).join("; ")
+  one_line.text(optimize(one_line.parse(source), :may_not_end).program)
 }
 
 test "a branch's edge is split to hold a calculation" {

@@ -106,7 +106,7 @@ fn programs(seed: u64) -> List<Program> {
   made
 }
 
-test "a variable is used just where the notes say, with the same comments" (
+test "my variable holds a value just where NOTES.md says, with the same comments" (
   seed: u64,
   loops: Loops,
 ) {
@@ -120,7 +120,7 @@ test "a variable is used just where the notes say, with the same comments" (
   }
 }
 
-test "the printed program reads back, and ends as it does without the option, even at a fault" (
+test "the printed program reads back, and ends as without --reuse-variables, even at a fault" (
   seed: u64,
   loops: Loops,
 ) {

@@ -4,15 +4,12 @@ import ./by_the_book
 import ./generated
 import ./listing
 import ./machine
+import ./one_line
 import ./parser
 import ./paths { targets }
 import ./program
 
-// Both the source and the result have "; " between their lines.
-fn rotated(source: Str) -> Text {
-  code = parser.parse(source.replace("; ", "\n")).program
-  listing.plain(rotate(code).program).lines().map(line => line.trim()).join("; ")
-}
+fn rotated(source: Str) -> Text { one_line.text(rotate(one_line.parse(source)).program) }
 
 test "a while loop's test is repeated at its bottom" {
   expect rotated("e:; goto h; h:; c = i < n; if c goto b else z; b:; goto h; z:; return")

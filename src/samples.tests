@@ -50,7 +50,7 @@ test "several long runs fit in little memory" {
   expect report.count("(50,000 blocks in all)") == 3
 }
 
-test "so does any small program's run, wherever it goes and however it ends" (seed: u64) {
+test "any small program's run fits in little memory, however it goes and ends" (seed: u64) {
   var rng = random.new(seed)
   for code in generated.programs_with_loops(seed, count: 1) {
     new_code = optimizer.optimize(code, :may_not_end).program
@@ -61,7 +61,7 @@ test "so does any small program's run, wherever it goes and however it ends" (se
   }
 }
 
-test "so do several runs that go through every block of a larger program" {
+test "several runs through every block of a larger program fit in little memory" {
   source = List.filled_by(2000, at => "b{at}:\nif c goto b{at + 1} else b2000\n").join("")
   code = parser.parse(source + "b2000:\nreturn").program
   report = tasks.isolated(limits: little_memory, () => {

@@ -1,21 +1,20 @@
 import ./generated
 import ./listing
-import ./parser
+import ./one_line
 import ./paths { is_evaluation, targets }
 
-// The source has "; " between its lines.
 fn saved_in(source: Str, loops: Loops = :may_not_end) -> List<Text> {
-  code = parser.parse(source.replace("; ", "\n")).program
+  code = one_line.parse(source)
   from_rotating(code, optimizer.optimize(code, loops), loops)
     .map(saved => listing.expression(saved))
 }
 
-test "what the body repeats is saved, and what it changes isn't" {
+test "rotating saves what a loop's body repeats, and not what it changes" {
   expect saved_in("h:; if i goto b else z; b:; x = a / b; i = i - 1; goto h; z:; return")
     == ["a / b"]
 }
 
-test "what follows the loop can be saved, if the body leaves it" {
+test "rotating can save what follows a loop, if the body leaves it" {
   expect saved_in("h:; if c goto b else z; b:; a = 1; x = a + b; goto h; z:; return") == []
   expect saved_in("h:; if c goto b else z; b:; a = 1; x = a + b; goto h; z:; y = a + b; return")
     == ["a + b"]

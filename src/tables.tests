@@ -63,7 +63,7 @@ test "the hint about loops is only given where it would change something" {
   expect not rendered(killed).contains("--assume-loops-end")
 }
 
-test "the hint is given if the same blocks reuse the value, but it's inserted elsewhere" {
+test "the hint about loops is given if the same blocks reuse a value that's inserted elsewhere" {
   source = "entry:\nif c goto left else spin\nleft:\nx = a + b\nif d goto spin else done\n"
     + "spin:\nn = n - 1\nif n goto spin else done\ndone:\ny = a + b\nreturn y"
   expect rendered(source).contains("""
@@ -76,7 +76,7 @@ test "the hint is given if the same blocks reuse the value, but it's inserted el
   expect rendered(source).ends_with("It stays where it is.\n")
 }
 
-test "the hint promises no reuse where a textbook only feeds a loop with no way out" {
+test "the hint about loops promises no reuse where a textbook only feeds a loop with no way out" {
   source = "e:\nif c goto l else spin\nl:\nx = a + b\ngoto spin\nspin:\ngoto spin"
   expect rendered(source).ends_with("With --assume-loops-end, it's placed differently.\n")
 }
@@ -108,7 +108,7 @@ fn evaluations(optimized: Optimized, expression: Expression) -> List<(Text, Int)
   found
 }
 
-test "the hint is given for just the expressions that the option would move" (seed: u64) {
+test "the hint about loops is given just for what --assume-loops-end would move" (seed: u64) {
   for code in generated.programs(seed, count: 10, max_blocks: 9) {
     ours = optimizer.optimize(code, :may_not_end)
     textbook = optimizer.optimize(code, :always_end)
