@@ -1,21 +1,16 @@
 #!/bin/sh
 # Runs the built program, $PROGRAM, on programs far larger than a student would write.
 set -eu
+. "$(dirname "$0")/programs.sh"
 
 # Writes a chain of $1 diamonds, which share $2 expressions. Each repeats one on one of its roads.
-diamonds() {
-  awk -v count="$1" -v kinds="$2" 'BEGIN {
-    for (i = 0; i < count; i++) {
-      printf "top%d:\nif c goto left%d else join%d\n", i, i, i
-      printf "left%d:\nx = a + %d\ngoto join%d\n", i, i % kinds, i
-      printf "join%d:\ny = a + %d\na = y\ngoto top%d\n", i, i % kinds, i + 1
-    }
-    printf "top%d:\nreturn a\n", count
-  }'
+redundant_diamonds() {
+  diamonds "$1" '' 'x = a + ?' 'y = a + ?\na = y' "$(numbered "$2" @ | tr '\n' ' ')"
+  echo 'return a'
 }
 
 # 30,001 blocks and 5 expressions.
-diamonds 10000 5 > long
+redundant_diamonds 10000 5 > long
 "$PROGRAM" long --run "a=0 c=1" --run "a=0 c=0" > out
 test "$(grep -c '# splits an edge' out)" = 10000
 test "$(grep -Ec '^(before|after) +returns 20000$' out)" = 4
@@ -27,7 +22,7 @@ grep -Eq '^total +10000 +10000 +0$' out
 test "$(grep -c '^It stays where it is' out)" = 5
 
 # 901 blocks and 300 expressions, with runs that the command picks.
-diamonds 300 300 > wide
+redundant_diamonds 300 300 > wide
 "$PROGRAM" wide > out
 test "$(grep -c "^It's inserted on" out)" = 300
 grep -Eq '^total +600 +300 +300$' out
@@ -66,15 +61,8 @@ for stride in 1 199999 123457; do
   grep -q "^It's reused in b200000, from t1" out
 done
 
-# Writes 10,000 while loops that each go round n times, over 4 expressions. Each goes on to the next.
-awk 'BEGIN {
-  for (i = 0; i < 10000; i++) {
-    printf "top%d:\ni = 0\nb = 2\ngoto head%d\n", i, i
-    printf "head%d:\nc = i < n\nif c goto body%d else top%d\n", i, i, i + 1
-    printf "body%d:\nx = a %s b\ni = i + 1\ngoto head%d\n", i, i % 2 ? "/" : "*", i
-  }
-  printf "top10000:\nreturn x\n"
-}' > whiles
+# 10,000 while loops over 4 expressions.
+{ while_loops 'b = 2' c 'x = a ? b' '* /'; echo 'return x'; } > whiles
 
 # Each of these takes about a second.
 timeout 30 "$PROGRAM" whiles > out

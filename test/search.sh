@@ -2,37 +2,18 @@
 # Times the search for sample runs in the built program, $PROGRAM. Each command takes a few seconds
 # at most, and the timeouts leave room for a slow machine.
 set -eu
+. "$(dirname "$0")/programs.sh"
 
 # 10,000 while loops over six expressions, each with variables of its own.
-awk 'BEGIN {
-  for (j = 0; j < 10000; j++) {
-    printf "top%d:\ni = 0\ngoto head%d\n", j, j
-    printf "head%d:\nc%d = i < n\nif c%d goto body%d else top%d\n", j, j, j, j, j + 1
-    printf "body%d:\nw%d = a / b\nx%d = a * b\ny%d = a + b\nz%d = a - b\n", j, j, j, j, j
-    printf "i = i + 1\ngoto head%d\n", j
-  }
-  print "top10000:\nreturn i"
-}' > loops
+{ while_loops '' c@ 'w@ = a / b\nx@ = a * b\ny@ = a + b\nz@ = a - b'; echo 'return i'; } > loops
 for option in "" --rotate-loops; do
   timeout 15 "$PROGRAM" loops $option > out
   grep -Eq '^--- run 1: a=\S+ b=\S+ n=\S+ ---$' out
 done
 
-# Writes 20,000 diamonds in a row. $1 is the lines before each branch, $2 those on its left road and
-# $3 those where it joins. $4 is what the last block does for each. An @ is the diamond's number.
-diamonds() {
-  awk -v top="$1" -v left="$2" -v join="$3" -v last="$4" '
-    function numbered(lines, j) { gsub("@", j, lines); return lines }
-    BEGIN {
-      for (j = 0; j < 20000; j++) {
-        printf "top%d:\n%s\nif c goto left%d else join%d\n", j, numbered(top, j), j, j
-        printf "left%d:\n%s\ngoto join%d\n", j, numbered(left, j), j
-        printf "join%d:\n%s\ngoto top%d\n", j, numbered(join, j), j + 1
-      }
-      print "top20000:"
-      for (j = 0; j < 20000; j++) print numbered(last, j)
-      print "return"
-    }' > program
+# Writes 20,000 diamonds that have the lines $1, $2 and $3. $4 is what the last block does for each.
+many_variables() {
+  { diamonds 20000 "$1" "$2" "$3"; numbered 20000 "$4"; echo return; } > program
 }
 
 # Expects the program's $1 inputs to be found promptly.
@@ -42,12 +23,12 @@ has_inputs() {
 }
 
 # Many variables don't hold the search up, wherever they're assigned and however far off they're read.
-diamonds 'v@ = 1' 'w@ = 1' '' ''; has_inputs 1
-diamonds 'v@ = 1' 'w@ = v@' 'x@ = v@' ''; has_inputs 1
-diamonds 'v@ = 1\nw@ = 1' 'v@ = 2' '' 'x = v@\nx = w@'; has_inputs 1
-diamonds '' 'v@ = 1' '' 'x = v@'; has_inputs 20001
-diamonds '' '' '' 'x = v@'; has_inputs 20001
-diamonds '' '' '' 'v@ = c\nw@ = v@\nx@ = w@\ny@ = x@\nz@ = y@'; has_inputs 1
+many_variables 'v@ = 1' 'w@ = 1' '' ''; has_inputs 1
+many_variables 'v@ = 1' 'w@ = v@' 'x@ = v@' ''; has_inputs 1
+many_variables 'v@ = 1\nw@ = 1' 'v@ = 2' '' 'x = v@\nx = w@'; has_inputs 1
+many_variables '' 'v@ = 1' '' 'x = v@'; has_inputs 20001
+many_variables '' '' '' 'x = v@'; has_inputs 20001
+many_variables '' '' '' 'v@ = c\nw@ = v@\nx@ = w@\ny@ = x@\nz@ = y@'; has_inputs 1
 
 # Nor do they in a row of blocks that can be entered at either end, and followed in both directions.
 awk 'BEGIN {
@@ -60,9 +41,7 @@ awk 'BEGIN {
 has_inputs 30000
 
 # Writes $1 different calculations.
-calculations() {
-  awk -v count="$1" 'BEGIN { for (i = 0; i < count; i++) printf "x%d = a + %d\n", i, i }'
-}
+calculations() { numbered "$1" 'x@ = a + @'; }
 
 # An endless loop with a long body is still shown with all of its steps.
 { echo 'spin:'; calculations 200; echo 'goto spin'; } > program
