@@ -72,6 +72,5 @@ pub proof fn stale_is_unknown(
   require move.plan.fits(code.blocks), is_stale_after(code, move, path, at, earlier)
   claim not is_known(move, at, earlier)
 
-  stale_is_killed(earlier, move.plan.expression)
   if is_stale_along(code, move, path) { stays_unknown(code, move, path, path.size - 1) }
 }
