@@ -58,6 +58,26 @@ pub spec fn PathSummary.has_edges_of(
   }
 }
 
+// The edges that any of several paths through one program took.
+pub type TakenEdges { is_taken: List<Bool> }
+
+pub fn TakenEdges.new(code: Program) -> TakenEdges {
+  TakenEdges { is_taken: List.filled(2 * code.blocks.size, false) }
+}
+
+// Returns whether the path took an edge that no earlier one did.
+pub fn TakenEdges.add(edit self, path: PathSummary) -> Bool {
+  var has_new = false
+  for edge, is_taken in path.is_taken {
+    if is_taken and not @is_taken[edge] {
+      @is_taken[edge] = true
+      has_new = true
+    }
+  }
+
+  has_new
+}
+
 pub data Run { ending: Ending, path: PathSummary, evaluations: Map<Expression, Int> }
 
 pub fn Run.count(self, expression: Expression) -> Int { @evaluations.get(expression) else 0 }

@@ -1,4 +1,5 @@
 // Picks sample runs when none are given, by keeping the completed tries that show something new.
+import ./machine { TakenEdges }
 import ./program { Expression, Program }
 import ./samples { MaxSteps, Sample }
 import ./search { LineLimits, Search }
@@ -6,18 +7,18 @@ import ./tries { Tries }
 
 const max_samples = 6
 
-// What the runs that were kept have shown, and the edges that they haven't.
-type Coverage { edges_left: List<(Int, Int)>, savings: Set<Expression> = Set() }
+// What the runs that were kept have shown.
+type Coverage { edges: TakenEdges, savings: Set<Expression> = Set() }
 
 // Returns whether the sample took a new edge, or saved work on a new expression.
-fn Coverage.add(edit self, code: Program, sample: Sample) -> Bool {
-  (had_left, had_saved) = (@edges_left.size, @savings.size)
-  @edges_left.retain(((from, to)) => not sample.before.path.takes(code, from, to))
+fn Coverage.add(edit self, sample: Sample) -> Bool {
+  has_new_edge = @edges.add(sample.before.path)
+  had_saved = @savings.size
   for expression, count in sample.before.evaluations {
     if sample.after.count(expression) < count { @savings.add(expression) }
   }
 
-  @edges_left.size < had_left or @savings.size > had_saved
+  has_new_edge or @savings.size > had_saved
 }
 
 // Returns completed runs. If it finds none, it returns the first try, to show what goes wrong.
@@ -33,11 +34,11 @@ pub fn pick_samples(
 
   tries = Tries(original)
   var search = Search(original, tries, max_steps, lines)
-  var coverage = Coverage { edges_left: original.edges() }, kept = List<Sample>()
+  var coverage = Coverage { edges: TakenEdges(original) }, kept = List<Sample>()
   while kept.size < max_samples {
     inputs = search.next_completed() else break
     sample = samples.compare(original, new_code, inputs, max_steps)
-    if coverage.add(original, sample) or kept.is_empty() { kept.push(sample) }
+    if coverage.add(sample) or kept.is_empty() { kept.push(sample) }
   }
 
   if kept.is_empty() {
