@@ -87,8 +87,8 @@ fn Pair.can_merge(self, blocks: [Block]) -> Bool {
 
 // Returns none for the copy of a saved value, since the line that saves it now assigns the
 // variable.
-fn Pair.replacement(self, assignment: Assignment) -> Assignment? {
-  claim result == renaming.replaced(self, assignment)
+fn Pair.replacement(self, take assignment: Assignment) -> Assignment? {
+  claim result == renaming.replaced(self, old assignment)
 
   if assignment.target == @temporary { return Assignment { ..assignment, target: @variable } }
   if not assignment.value.reads(@temporary) { return assignment }
@@ -104,12 +104,12 @@ fn Pair.merge_in(self, edit assignments: List<Assignment>) {
     return
   }
 
-  var merged = List<Assignment>()
-  for assignment in assignments {
-    if @replacement(assignment) is some(new) { merged.push(new) }
-  }
+  unmerged = replace(edit assignments, [])
+  for at, assignment in take unmerged {
+    invariant assignments == renaming.renamed(self, old assignments, at)
 
-  assignments = merged
+    if @replacement(assignment) is some(new) { assignments.push(new) }
+  }
 }
 
 fn Pair.merge_all(self, edit blocks: List<Block>) {
