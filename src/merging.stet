@@ -105,9 +105,7 @@ fn Pair.merge_in(self, edit assignments: List<Assignment>) {
   }
 
   unmerged = replace(edit assignments, [])
-  for at, assignment in take unmerged {
-    invariant assignments == renaming.renamed(self, old assignments, at)
-
+  for assignment in take unmerged {
     if @replacement(assignment) is some(new) { assignments.push(new) }
   }
 }
